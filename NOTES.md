@@ -1,0 +1,21 @@
+# Notes
+
+## Open questions about the spec
+- **Does a countback see a penalized wave at its full score?** The spec doesn't say. Here it counts
+  for what the penalty leaves, so that points which were taken away can't win a tie.
+- **Is a needed score any number, or one that the judges can give?** Five judges can give 6.50 or
+  6.53, and nothing between. The spec speaks of a "possible wave", so a surfer who has to beat 6.50
+  is told 6.53, where a broadcast would say 6.51.
+- **Who advances from a tie across the last advancing place?** The spec only says to show the tie.
+  Here none of them is called advancing, and each is told the score that would settle it.
+
+## Rules that must always hold
+1. My wave's score is the average of its marks without one highest and one lowest, so no single
+   judge can make or break it.
+2. My total is my best two waves, less my penalty, and a penalty never helps me.
+3. I'm ranked on the very numbers that I'm shown: by total, then by best wave, then by each next
+   best. If nothing separates two of us, we're shown as tied.
+4. No more of us are told that we're advancing than there are places.
+5. If I get the score that I'm told I need, or more, I advance. If I get less, I don't.
+6. I'm told that no wave is enough only when even a perfect 10 wouldn't do it.
+7. A mistake in the file is pointed out, and never turns into a result.
