@@ -1,0 +1,61 @@
+// A surfer's score card: their wave scores and their penalty, and so their total.
+import ./scoring { Points, Score }
+
+// What the event's rules do to the second-best wave of a surfer who interferes.
+pub type Penalty = halve | remove
+
+pub type Sanction = clean | penalized(Penalty) | disqualified
+
+pub table sanction_for(interferences: Size, penalty: Penalty) -> Sanction {
+  0 | _ => :clean
+  1 | _ => :penalized(penalty)
+  _ | _ => :disqualified
+}
+
+pub type Card { pub readonly waves: List<Score>, pub readonly sanction: Sanction }
+  // The waves go from best to worst.
+  claim every i in 0..@waves.size, j in i..@waves.size { @waves[i] >= @waves[j] }
+
+pub fn Card.new(scores: [Score], sanction: Sanction) -> Card {
+  claim is_permutation(result.waves, scores) and result.sanction == sanction
+
+  Card { waves: scores.sorted_by(score => -score.units), sanction }
+}
+
+// The score of the best wave at rank 0, of the second best at rank 1, and so on. A wave that wasn't
+// ridden is worth nothing.
+pub fn Card.wave(self, rank: Size) -> Score {
+  if rank < @waves.size { @waves[rank] } else { 0 }
+}
+
+// What that wave counts for, in the total and in a countback. The penalty stays with the rank and
+// not with a wave, so it moves when the surfer rides a better one.
+pub fn Card.counted(self, rank: Size) -> Score {
+  claim result.units == match @sanction {
+    :penalized(:halve) if rank == 1 => (@wave(1).units + 1) / 2
+    :penalized(:remove) if rank == 1 => 0
+    else => @wave(rank).units
+  }
+
+  // A penalty never helps.
+  claim result <= @wave(rank)
+
+  score = @wave(rank)
+  if rank != 1 { return score }
+  match @sanction {
+    :clean | :disqualified => score
+    :penalized(:halve) => Points(score).div(2, :half_up)
+    :penalized(:remove) => 0
+  }
+}
+
+pub fn Card.total(self) -> Points {
+  // No other two waves would add up to more.
+  claim if @sanction is :clean {
+    every i in 0..@waves.size, j in i + 1..@waves.size { @waves[i] + @waves[j] <= result }
+  }
+
+  @counted(0) + @counted(1)
+}
+
+pub fn Card.is_disqualified(self) -> Bool { @sanction is :disqualified }
