@@ -1,0 +1,161 @@
+// Who is ahead of whom, and who advances.
+import ./cards { Card }
+
+// How many surfers advance from the heat.
+pub type Places = Int where it >= 1
+
+// Whether `card` has the better wave at `rank`, and all the better waves are level.
+spec fn leads_at(card: Card, rival: Card, rank: Size) -> Bool {
+  card.counted(rank) > rival.counted(rank)
+    and every better in 0..rank { card.counted(better) == rival.counted(better) }
+}
+
+fn wins_countback(card: Card, rival: Card) -> Bool {
+  claim result == any rank in 0..card.waves.size { leads_at(card, rival, rank) }
+
+  for rank in 0..card.waves.size {
+    invariant every better in 0..rank { card.counted(better) == rival.counted(better) }
+
+    if card.counted(rank) != rival.counted(rank) { return card.counted(rank) > rival.counted(rank) }
+  }
+
+  false
+}
+
+// Two surfers are tied if neither is ahead.
+pub fn is_ahead(card: Card, rival: Card) -> Bool {
+  if card.is_disqualified() { return false }
+  if rival.is_disqualified() { return true }
+  if card.total() != rival.total() { return card.total() > rival.total() }
+  wins_countback(card, rival)
+}
+
+// A surfer advances only if that holds however their ties are settled.
+pub fn advances(card: Card, rivals: [Card], places: Places) -> Bool {
+  not card.is_disqualified() and rivals.count(rival => not is_ahead(card, rival)) < places
+}
+
+pub type Status = advancing | tied_for_last_place | trailing | disqualified
+
+// Surfers who are tied share a place, and the next place is skipped, as in 1, 2, 2, 4.
+pub data Standing { place: Int, is_tied: Bool, status: Status }
+
+pub fn standing(card: Card, rivals: [Card], places: Places) -> Standing {
+  claim (result.status is :advancing) == advances(card, rivals, places)
+
+  // Nobody advances from below the cut, and only a tie holds back someone who's above it.
+  claim if result.status is :advancing { result.place <= places }
+  claim if result.status is :trailing { result.place > places }
+  claim if result.status is :tied_for_last_place { result.is_tied }
+
+  place = 1 + rivals.count(rival => is_ahead(rival, card))
+  is_tied = rivals.any(rival => not is_ahead(rival, card) and not is_ahead(card, rival))
+  status: Status = if card.is_disqualified() {
+    :disqualified
+  } else if advances(card, rivals, places) {
+    :advancing
+  } else if place <= places {
+    :tied_for_last_place
+  } else {
+    :trailing
+  }
+
+  Standing { place, is_tied, status }
+}
+
+// Everyone in the heat but the surfer at `at`.
+pub fn rivals_of(cards: [Card], at: Size) -> List<Card> {
+  require at < cards.size
+
+  cards[..at] + cards[at + 1..]
+}
+
+pub proof fn never_both_ahead(a: Card, b: Card) { claim not (is_ahead(a, b) and is_ahead(b, a)) }
+
+// Together with `never_both_ahead`, this means that the standings can't go round in a circle.
+pub proof fn ranking_is_consistent(a: Card, b: Card, c: Card) {
+  claim if is_ahead(a, c) { is_ahead(a, b) or is_ahead(b, c) }
+
+  countback_is_consistent(a, b, c, 0)
+}
+
+proof fn countback_is_consistent(a: Card, b: Card, c: Card, rank: Size) {
+  require every better in 0..rank {
+    a.counted(better) == b.counted(better) and b.counted(better) == c.counted(better)
+  }
+
+  claim if wins_countback(a, c) { wins_countback(a, b) or wins_countback(b, c) }
+  decreases a.waves.size - rank
+
+  if rank >= a.waves.size { return }
+  if a.counted(rank) > b.counted(rank) {
+    prove leads_at(a, b, rank)
+  } else if b.counted(rank) > c.counted(rank) {
+    prove leads_at(b, c, rank)
+  } else if a.counted(rank) == c.counted(rank) {
+    countback_is_consistent(a, b, c, rank + 1)
+  }
+}
+
+pub proof fn ties_are_level_on_every_wave(a: Card, b: Card) {
+  require not a.is_disqualified(), not b.is_disqualified()
+  claim (not is_ahead(a, b) and not is_ahead(b, a))
+    == every rank in 0..max(a.waves.size, b.waves.size) { a.counted(rank) == b.counted(rank) }
+}
+
+// How many surfers in the heat are ahead of this one or level with them, counting themselves.
+spec fn worst_place(card: Card, cards: [Card]) -> Int {
+  cards.count(other => not is_ahead(card, other))
+}
+
+spec fn is_through(card: Card, cards: [Card], places: Places) -> Bool {
+  not card.is_disqualified() and worst_place(card, cards) <= places
+}
+
+// No more surfers advance than there are places.
+pub proof fn places_are_never_overfilled(cards: [Card], places: Places) {
+  claim every at in 0..cards.size {
+    advances(cards[at], rivals_of(cards, at), places) == is_through(cards[at], cards, places)
+  } by {
+    counts_itself_once(cards, at)
+  }
+
+  claim cards.count(card => is_through(card, cards, places)) <= places
+
+  through = cards.filter(card => is_through(card, cards, places))
+  if through.size == 0 { return }
+  last = last_of(through)
+  prove is_through(last, cards, places)
+  prove every card in cards {
+    if is_through(card, cards, places) { not is_ahead(last, card) }
+  }
+
+  prove cards.count(card => is_through(card, cards, places)) <= worst_place(last, cards)
+}
+
+proof fn counts_itself_once(cards: [Card], at: Size) {
+  require at < cards.size
+  claim worst_place(cards[at], cards)
+    == 1 + rivals_of(cards, at).count(rival => not is_ahead(cards[at], rival))
+
+  never_both_ahead(cards[at], cards[at])
+  prove identical(cards, cards[..at] + [cards[at]] + cards[at + 1..])
+}
+
+spec fn last_of(cards: [Card]) -> Card {
+  require cards.size > 0
+  claim cards.has(result)
+  claim every card in cards { not is_ahead(result, card) }
+
+  first = cards[0]
+  proof never_both_ahead(first, first)
+  if cards.size == 1 { return first }
+  last = last_of(cards[1..])
+  if not is_ahead(last, first) { return last }
+  prove every card in cards { not is_ahead(first, card) } by {
+    never_both_ahead(last, first)
+    ranking_is_consistent(first, last, card)
+  }
+
+  first
+}
