@@ -22,6 +22,21 @@ pub fn Card.new(scores: [Score], sanction: Sanction) -> Card {
   Card { waves: scores.sorted_by(score => -score.units), sanction }
 }
 
+// The card as it would be after one more wave.
+pub fn Card.with_wave(self, score: Score) -> Card {
+  claim is_permutation(result.waves, @waves + [score]) and result.sanction == @sanction
+
+  // The new wave slots in below the better ones, and pushes the rest down a rank.
+  claim result.wave(0) == max(@wave(0), score)
+  claim every rank in 0..@waves.size {
+    result.wave(rank + 1) == max(@wave(rank + 1), min(@wave(rank), score))
+  }
+
+  var waves = @waves
+  waves.insert(@waves.find_where(wave => wave < score) else @waves.size, score)
+  Card { waves, sanction: @sanction }
+}
+
 // The score of the best wave at rank 0, of the second best at rank 1, and so on. A wave that wasn't
 // ridden is worth nothing.
 pub fn Card.wave(self, rank: Size) -> Score {

@@ -49,3 +49,17 @@ pub fn stand_in_mark(given: [Mark]) -> Mark {
 
   given.sum().div(given.size, :half_up)
 }
+
+// Whether a panel of this size can give this score. Five judges can give 6.50 and 6.53, but not
+// 6.51.
+pub fn is_possible(score: Score, judges: PanelSize) -> Bool {
+  kept = judges - 2
+  if kept >= 10 { return true }  // A tenth more from one judge then adds at most a hundredth.
+  nearest_tenths = (score.units * kept + 5) / 10
+  average_hundredths(nearest_tenths, kept) == score.units
+}
+
+pub proof fn every_wave_is_possible(marks: [Mark]) {
+  require marks.size >= 3
+  claim is_possible(wave_score(marks), marks.size)
+}

@@ -31,3 +31,27 @@ test "a stand-in mark is the others' average, to the nearest tenth" {
   expect stand_in_mark([6.0, 6.0, 6.0, 6.1]) == 6.0
   expect stand_in_mark([6.0, 6.1]) == 6.1
 }
+
+// Marks whose middle ones add up to `tenths`.
+fn marks_adding_up_to(tenths: Int, judges: PanelSize) -> List<Mark> {
+  var marks: List<Mark> = [0.0, 10.0], left = tenths
+  for _ in 2..judges {
+    mark = min(left, 100)
+    marks.push(Tenths.units(mark))
+    left -= mark
+  }
+
+  marks
+}
+
+test "the possible scores are just those that some marks give" {
+  judges = each(3..16)
+  var given = Set<Int>()
+  for tenths in 0..=100 * (judges - 2) {
+    given.add(wave_score(marks_adding_up_to(tenths, judges)).units)
+  }
+
+  for hundredths in 0..=1000 {
+    expect is_possible(Points.units(hundredths), judges) == given.has(hundredths)
+  }
+}
