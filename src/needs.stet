@@ -1,7 +1,7 @@
 // What a surfer needs on one more wave, if nobody else's score changes.
 import ./cards { Card }
 import ./ranking { Places, advances }
-import ./scoring { PanelSize, Points, Score, is_possible }
+import ./scoring { Mark, PanelSize, Points, Score, is_possible, wave_score }
 
 // The lowest score that the judges can give which would advance this surfer, or none if there's no
 // such score. It tries each one against the real ranking, so it has no arithmetic of its own for
@@ -25,4 +25,24 @@ pub fn needed_score(card: Card, rivals: [Card], places: Places, judges: PanelSiz
   }
 
   none
+}
+
+// Whatever marks the judges give the next wave, the surfer advances just when its score reaches the
+// one that they were told they need.
+pub proof fn the_needed_score_is_the_truth(
+  card: Card,
+  rivals: [Card],
+  places: Places,
+  marks: [Mark],
+) {
+  require marks.size >= 3
+  claim advances(card.with_wave(wave_score(marks)), rivals, places)
+    == (needed_score(card, rivals, places, marks.size) is some(needed)
+      and wave_score(marks) >= needed)
+
+  scoring.every_wave_is_possible(marks)
+  score = wave_score(marks)
+  if needed_score(card, rivals, places, marks.size) is some(needed) and score >= needed {
+    ranking.better_waves_never_hurt(card.with_wave(score), card.with_wave(needed), rivals, places)
+  }
 }

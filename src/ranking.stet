@@ -159,3 +159,28 @@ spec fn last_of(cards: [Card]) -> Card {
 
   first
 }
+
+// Whether each of `better`'s waves counts for at least as much as the same one of `card`'s.
+pub spec fn is_nowhere_worse(better: Card, card: Card) -> Bool {
+  (card.is_disqualified() or not better.is_disqualified())
+    and every rank in 0..card.waves.size { better.counted(rank) >= card.counted(rank) }
+}
+
+pub proof fn better_waves_never_hurt(better: Card, card: Card, rivals: [Card], places: Places) {
+  require is_nowhere_worse(better, card)
+  claim if advances(card, rivals, places) { advances(better, rivals, places) }
+
+  prove not is_ahead(card, better)
+  prove every rival in rivals {
+    if is_ahead(card, rival) { is_ahead(better, rival) }
+  } by {
+    ranking_is_consistent(card, better, rival)
+  }
+}
+
+pub proof fn a_penalty_never_helps(clean: Card, punished: Card, rivals: [Card], places: Places) {
+  require clean.sanction is :clean, clean.waves == punished.waves
+  claim if advances(punished, rivals, places) { advances(clean, rivals, places) }
+
+  better_waves_never_hurt(clean, punished, rivals, places)
+}
