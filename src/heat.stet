@@ -1,0 +1,18 @@
+// A heat, as the scorer recorded it.
+import ./cards { Card, Penalty, sanction_for }
+import ./ranking { Places }
+import ./scoring { PanelSize, Score }
+
+pub data Rules { judges: PanelSize, places: Places, penalty: Penalty }
+
+// `stand_ins` counts the judges who gave no mark.
+pub data Wave { score: Score, stand_ins: Size }
+
+// The waves are in the order that they were ridden.
+pub data Surfer { jersey: Text, name: Text, waves: List<Wave> = [], interferences: Size = 0 }
+
+pub data Heat { title: Text?, rules: Rules, surfers: List<Surfer> }
+
+pub fn Surfer.card(self, penalty: Penalty) -> Card {
+  Card.new(@waves.map(wave => wave.score), sanction_for(@interferences, penalty))
+}

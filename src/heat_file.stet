@@ -1,0 +1,151 @@
+// Reads a heat file. README.md describes the format.
+import unicode
+import ./cards { Penalty }
+import ./heat { Heat, Rules, Surfer, Wave }
+import ./ranking { Places }
+import ./scoring { Mark, PanelSize, Tenths, stand_in_mark, wave_score }
+
+table Keyword  | usage: Str {
+  heat         | "`heat TITLE`"
+  judges       | "`judges N`, where N is a whole number, 3 or more"
+  advance      | "`advance N`, where N is a whole number, 1 or more"
+  penalty      | "`penalty halve` or `penalty remove`"
+  surfer       | "`surfer JERSEY` or `surfer JERSEY NAME`"
+  wave         | "`wave JERSEY MARK MARK ...`"
+  interference | "`interference JERSEY`"
+}
+
+type Problem =
+  | not_text
+  | unknown_keyword(Text)
+  | malformed(Keyword)
+  | repeated(Keyword)
+  | missing(Keyword)
+  | repeated_jersey(Text)
+  | unknown_jersey(Text)
+  | wave_before_judges
+  | bad_mark(Text)
+  | wrong_mark_count(found: Size, judges: PanelSize)
+  | too_few_marks(given: Size, judges: PanelSize)
+
+// There's no line number if the mistake is that something was left out.
+pub type Mistake { line_number: Int?, problem: Problem }
+
+pub fn Mistake.message(self) -> Text {
+  place = if @line_number is some(number) { "line {number}: " } else { "" }
+  place + match @problem {
+    :not_text => "it isn't UTF-8 text, or it has a control character"
+    :unknown_keyword(word) =>
+      "`{word}` isn't one of {Keyword.all.map(each => each.name).join(", ")}"
+    :malformed(keyword) => "expected {keyword.usage}"
+    :repeated(keyword) => "there's already a line that begins with `{keyword.name}`"
+    :missing(keyword) => "the file needs the line {keyword.usage}"
+    :repeated_jersey(jersey) => "there's already a surfer in `{jersey}`"
+    :unknown_jersey(jersey) => "no earlier `surfer` line has the jersey `{jersey}`"
+    :wave_before_judges => "the `judges` line has to come before the waves"
+    :bad_mark(word) => "`{word}` isn't a mark: write 0 to 10 in tenths, or - for a missing one"
+    :wrong_mark_count(found, judges) =>
+      "expected {judges} marks, one for each judge, but found {found}"
+    :too_few_marks(given, judges) =>
+      "a wave needs marks from more than half of the {judges} judges, but this has {given}"
+  }
+}
+
+// What the lines so far have said. The surfers are keyed by their jerseys' `unicode.name_key`.
+type Draft {
+  title: Text? = none,
+  judges: PanelSize? = none,
+  places: Places? = none,
+  penalty: Penalty? = none,
+  surfers: Map<Text, Surfer> = Map(),
+}
+
+pub fn parse(input: [u8]) -> Heat {
+  var draft = Draft {}, line_number = 0
+  for line in (input.strip_prefix("\u{FEFF}") else input).split('\n') {
+    line_number += 1
+    draft.add_line(line) catch problem { fail Mistake { line_number, problem } }
+  }
+
+  draft.finish() catch problem { fail Mistake { line_number: none, problem } }
+}
+
+fn Draft.add_line(edit self, line: [u8]) {
+  text = line.trim().utf8() else fail Problem.not_text
+
+  // A control character could hide one line inside another, or garble the scorer's terminal.
+  if text.chars.any(c => c != '\t' and c.is_unsafe_to_print()) { fail Problem.not_text }
+  if text.is_empty() or text.starts_with("#") { return }
+
+  words = text.words().list()
+  keyword = Keyword.from_name(words[0].lower_ascii()) else fail Problem.unknown_keyword(words[0])
+  malformed = Problem.malformed(keyword)
+  match (keyword, words[1..]) {
+    (:heat, [_, ..]) => set_once(edit @title, words[1..].join(" "), keyword)
+    (:judges, [count]) => set_once(edit @judges, parse_judges(count) else fail malformed, keyword)
+    (:advance, [count]) => set_once(edit @places, parse_places(count) else fail malformed, keyword)
+    (:penalty, [name]) =>
+      set_once(edit @penalty, Penalty.from_name(name.lower_ascii()) else fail malformed, keyword)
+    (:surfer, [jersey, ..]) => @add_surfer(jersey, words[2..].join(" "))
+    (:wave, [jersey, ..]) => @add_wave(jersey, words[2..])
+    (:interference, [jersey]) => @surfer(jersey).interferences += 1
+    else => fail malformed
+  }
+}
+
+fn set_once<T>(edit setting: T?, take value: T, keyword: Keyword) {
+  if setting is not none { fail Problem.repeated(keyword) }
+  setting = value
+}
+
+fn parse_judges(word: Str) -> PanelSize? { PanelSize.of(try word.to_int()) }
+
+fn parse_places(word: Str) -> Places? { Places.of(try word.to_int()) }
+
+fn Draft.add_surfer(edit self, jersey: Str, name: Str) {
+  key = unicode.name_key(jersey)
+  if @surfers.has(key) { fail Problem.repeated_jersey(jersey) }
+  @surfers[key] = Surfer { jersey, name }
+}
+
+fn Draft.surfer(self, jersey: Str) -> edit Surfer fails Problem {
+  @surfers.get(unicode.name_key(jersey)) else fail Problem.unknown_jersey(jersey)
+}
+
+fn Draft.add_wave(edit self, jersey: Str, words: [Str]) {
+  judges = @judges else fail Problem.wave_before_judges
+  edit surfer = @surfer(jersey)
+  surfer.waves.push(parse_wave(words, judges))
+}
+
+fn parse_wave(words: [Str], judges: PanelSize) -> Wave {
+  var marks = List<Mark>()
+  for word in words {
+    if word != "-" {
+      marks.push(parse_mark(word) else fail Problem.bad_mark(word))
+    }
+  }
+
+  if words.size != judges { fail Problem.wrong_mark_count(words.size, judges) }
+  stand_ins = judges - marks.size
+  if marks.size <= stand_ins { fail Problem.too_few_marks(marks.size, judges) }
+  marks.grow_by(stand_ins, stand_in_mark(marks))
+  Wave { score: wave_score(marks), stand_ins }
+}
+
+fn parse_mark(word: Str) -> Mark? {
+  // `read` would also take a sign or an exponent, which can only be a slip here.
+  if not word.bytes.all(byte => byte.is_digit() or byte == '.') { return none }
+  Mark.of(try Tenths.read(word))
+}
+
+fn Draft.finish(self) -> Heat {
+  rules = Rules {
+    judges: @judges else fail Problem.missing(:judges),
+    places: @places else fail Problem.missing(:advance),
+    penalty: @penalty else fail Problem.missing(:penalty),
+  }
+
+  if @surfers.is_empty() { fail Problem.missing(:surfer) }
+  Heat { title: @title, rules, surfers: @surfers.values() }
+}

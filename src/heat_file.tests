@@ -1,0 +1,112 @@
+const start = "judges 5\nadvance 2\npenalty halve\nsurfer Red\n"
+
+fn complaint(input: [u8]) -> Text {
+  _ = parse(input) catch mistake { return mistake.message() }
+  "accepted"
+}
+
+// The complaint about a fifth line, after a good start.
+fn complaint_about(line: Str) -> Text { complaint("{start}{line}") }
+
+fn wave_from(marks: Str) -> Wave { parse("{start}wave Red {marks}").surfers[0].waves[0] }
+
+test "a file with every kind of line" {
+  input = """
+    # The final.
+    heat Heat #3
+    judges 3
+    advance 1
+    penalty remove
+
+    surfer Red Ana  de Souza
+    surfer Blue
+    wave Red 7 7.5 8.0
+    interference Blue
+    wave Red 10 - 9
+    """
+  expect parse(input) == Heat {
+    title: "Heat #3",
+    rules: Rules { judges: 3, places: 1, penalty: :remove },
+    surfers: [
+      Surfer {
+        jersey: "Red",
+        name: "Ana de Souza",
+        waves: [Wave { score: 7.50, stand_ins: 0 }, Wave { score: 9.50, stand_ins: 1 }],
+      },
+      Surfer { jersey: "Blue", name: "", interferences: 1 },
+    ],
+  }
+}
+
+test "capitals, tabs, CR LF and a byte-order mark make no difference" {
+  expect parse(
+    "\u{FEFF}Judges\t5\r\n advance 2 \r\nPENALTY Halve\r\nsurfer Red\r\ninterference RED\r\n"
+  ) == parse("{start}interference Red")
+}
+
+test "a missing mark is the others' average, and is there when the extremes are dropped" {
+  expect wave_from("6.0 - 6.5 7.0 9.0") == Wave { score: 6.87, stand_ins: 1 }  // 6.5, 7.0 and 7.1.
+  expect wave_from("- 4 - 5 9") == Wave { score: 5.67, stand_ins: 2 }          // 5, 6 and 6.
+}
+
+test "a wave that most judges didn't mark is refused" {
+  expect complaint_about("wave Red - - - 5 5")
+    == "line 5: a wave needs marks from more than half of the 5 judges, but this has 2"
+  expect complaint("judges 4\nsurfer Red\nwave Red - - 5 5")
+    == "line 3: a wave needs marks from more than half of the 4 judges, but this has 2"
+}
+
+test "a mark has to be 0 to 10 in tenths" {
+  word =
+    each("10.1", "75", "-1", "-0", "7.55", "7,5", "1e1", ".", "7..5", "x", "99999999999999999999")
+  expect complaint_about("wave Red 5 5 {word} 5 5")
+    == "line 5: `{word}` isn't a mark: write 0 to 10 in tenths, or - for a missing one"
+}
+
+test "a wave has one mark for each judge" {
+  count = each(0, 4, 6)
+  expect complaint_about("wave Red{" 5".repeat(count)}")
+    == "line 5: expected 5 marks, one for each judge, but found {count}"
+}
+
+test "a jersey belongs to exactly one surfer" {
+  expect complaint_about("surfer RED Bo") == "line 5: there's already a surfer in `RED`"
+  expect complaint_about(each("wave Rde 5 5 5 5 5", "interference Rde"))
+    == "line 5: no earlier `surfer` line has the jersey `Rde`"
+}
+
+test "each rule is given once, and has no default" {
+  expect complaint_about("advance 2") == "line 5: there's already a line that begins with `advance`"
+  expect complaint(start.replace("penalty halve", ""))
+    == "the file needs the line `penalty halve` or `penalty remove`"
+  expect complaint(start.replace("advance 2", ""))
+    .starts_with("the file needs the line `advance N`")
+  expect complaint(start.replace("surfer Red", "")).starts_with("the file needs the line `surfer")
+  expect complaint("").starts_with("the file needs the line `judges N`")
+  expect complaint("surfer Red\nwave Red 5 5 5")
+    == "line 2: the `judges` line has to come before the waves"
+}
+
+test "a line of the wrong shape is shown the right one" {
+  line = each(
+    "heat",
+    "judges 2",
+    "judges five",
+    "judges 5 5",
+    "advance 0",
+    "penalty double",
+    "surfer",
+    "wave",
+    "interference",
+    "interference Red Blue",
+  )
+  expect complaint(line).starts_with("line 1: expected `{line.cut(' ').0} ")
+}
+
+test "a line that means nothing isn't skipped" {
+  expect complaint_about("wav Red 5 5 5 5 5")
+    == "line 5: `wav` isn't one of heat, judges, advance, penalty, surfer, wave, interference"
+  not_text = "line 1: it isn't UTF-8 text, or it has a control character"
+  expect complaint([0xff]) == not_text
+  expect complaint(each("surfer \u{1b}[2J", "# note\rinterference Red")) == not_text
+}
