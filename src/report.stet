@@ -1,0 +1,108 @@
+// Lays out a heat's results for the scorer. It prints the ranking's own numbers, and rounds
+// nothing.
+import unicode
+import ./cards { Penalty }
+import ./heat { Heat }
+import ./results { Row, tabulate }
+
+pub fn report(heat: Heat) -> Text {
+  rows = tabulate(heat)
+  sections: List<Text> = [heading(heat), standings(rows), waves(rows), notes(rows)]
+  sections.filter(section => not section.is_empty()).join("\n")
+}
+
+table effect(penalty: Penalty) -> Str {
+  :halve  => "halves"
+  :remove => "removes"
+}
+
+fn heading(heat: Heat) -> Text {
+  title = if heat.title is some(text) { "{text}\n" } else { "" }
+  advance = if heat.rules.places == 1 {
+    "The winner advances"
+  } else {
+    "The top {heat.rules.places} advance"
+  }
+
+  "{title}{heat.rules.judges} judges. {advance}. Interference {effect(heat.rules.penalty)} the second-best wave.\n"
+}
+
+fn standings(rows: [Row]) -> Text {
+  var lines: List<List<Text>> = [["Place", "Surfer", "Total", "Best", "Second", "Status"]]
+  for row in rows { lines.push(standings_line(row)) }
+  unicode.format_table(lines, [:left, :left, :right, :right, :right, :left])
+}
+
+fn standings_line(row: Row) -> List<Text> {
+  surfer = if row.surfer.name.is_empty() {
+    row.surfer.jersey
+  } else {
+    "{row.surfer.name} ({row.surfer.jersey})"
+  }
+
+  if row.card.is_disqualified() { return ["-", surfer, "-", "-", "-", status(row)] }
+  place = if row.standing.is_tied { "{row.standing.place} (tie)" } else { "{row.standing.place}" }
+  [place, surfer, "{row.card.total()}", counted(row, 0), counted(row, 1), status(row)]
+}
+
+fn counted(row: Row, rank: Size) -> Text {
+  if rank < row.card.waves.size { "{row.card.counted(rank)}" } else { "-" }
+}
+
+fn status(row: Row) -> Text {
+  need = if row.needed is some(score) { "needs {score}" } else { "no single wave is enough" }
+  match row.standing.status {
+    :advancing => "advancing"
+    :tied_for_last_place => "tied at the cut, {need}"
+    :trailing => need
+    :disqualified => "disqualified"
+  }
+}
+
+fn waves(rows: [Row]) -> Text {
+  if rows.all(row => row.surfer.waves.is_empty()) { return "" }
+  "Waves, in the order ridden\n" + unicode.format_table(rows.map(waves_line), [])
+}
+
+fn waves_line(row: Row) -> List<Text> {
+  var line: List<Text> = [row.surfer.jersey]
+  for wave in row.surfer.waves { line.push("{wave.score}".pad_start("10.00".size)) }
+  line
+}
+
+// Explains whatever a reader couldn't work out from the two tables.
+fn notes(rows: [Row]) -> Text {
+  var text = ""
+  for at, row in rows {
+    if countback_note(row, rows[..at]) is some(note) { text.add("{note}\n") }
+    if interference_note(row) is some(note) { text.add("{note}\n") }
+    for index, wave in row.surfer.waves {
+      if wave.stand_ins == 0 { continue }
+      missing = wave.stand_ins.with_noun("missing mark")
+      text.add(
+        "{row.surfer.jersey}: wave {index + 1} uses the other judges' average for {missing}.\n"
+      )
+    }
+  }
+
+  text
+}
+
+fn countback_note(row: Row, above: [Row]) -> Text? {
+  if row.card.is_disqualified() { return none }
+  ahead = try above.last_where(other => other.standing.place < row.standing.place)
+  if ahead.card.total() != row.card.total() { return none }
+  "{row.surfer.jersey}: behind {ahead.surfer.jersey} on countback."
+}
+
+fn interference_note(row: Row) -> Text? {
+  jersey = row.surfer.jersey
+  match row.card.sanction {
+    :clean => none
+    :penalized(penalty) if row.card.waves.size < 2 =>
+      "{jersey}: interference {effect(penalty)} the second-best wave, once there is one."
+    :penalized(penalty) =>
+      "{jersey}: interference {effect(penalty)} the second-best wave, {row.card.wave(1)}."
+    :disqualified => "{jersey}: disqualified for {row.surfer.interferences} interferences."
+  }
+}
