@@ -1,5 +1,5 @@
 // A surfer's score card: their wave scores and their penalty, and so their total.
-import ./scoring { Points, Score }
+import ./scoring { Points, Score, is_rounded }
 
 // What the event's rules do to the second-best wave of a surfer who interferes.
 pub type Penalty = halve | remove
@@ -65,6 +65,12 @@ pub fn Card.counted(self, rank: Size) -> Score {
 }
 
 pub fn Card.total(self) -> Points {
+  claim match @sanction {
+    :clean | :disqualified => result == @wave(0) + @wave(1)
+    :penalized(:halve) => is_rounded(result.units - @wave(0).units, @wave(1).units, 2)
+    :penalized(:remove) => result == @wave(0)
+  }
+
   // No other two waves would add up to more.
   claim if @sanction is :clean {
     every i in 0..@waves.size, j in i + 1..@waves.size { @waves[i] + @waves[j] <= result }

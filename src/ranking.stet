@@ -24,6 +24,13 @@ fn wins_countback(card: Card, rival: Card) -> Bool {
 
 // Two surfers are tied if neither is ahead.
 pub fn is_ahead(card: Card, rival: Card) -> Bool {
+  // A higher total always wins, and the countback only ever decides between equal totals.
+  claim if not card.is_disqualified() and not rival.is_disqualified() {
+    result
+      == (card.total() > rival.total()
+        or (card.total() == rival.total() and wins_countback(card, rival)))
+  }
+
   if card.is_disqualified() { return false }
   if rival.is_disqualified() { return true }
   if card.total() != rival.total() { return card.total() > rival.total() }
@@ -42,6 +49,7 @@ pub data Standing { place: Int, is_tied: Bool, status: Status }
 
 pub fn standing(card: Card, rivals: [Card], places: Places) -> Standing {
   claim (result.status is :advancing) == advances(card, rivals, places)
+  claim if card.sanction is :disqualified { result.status is :disqualified }
 
   // Nobody advances from below the cut, and only a tie holds back someone who's above it.
   claim if result.status is :advancing { result.place <= places }
