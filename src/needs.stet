@@ -40,6 +40,7 @@ pub proof fn the_needed_score_is_the_truth(
     == (needed_score(card, rivals, places, marks.size) is some(needed)
       and wave_score(marks) >= needed)
 
+  // The search passed over no score that these marks could give.
   scoring.every_wave_is_possible(marks)
   score = wave_score(marks)
   if needed_score(card, rivals, places, marks.size) is some(needed) and score >= needed {

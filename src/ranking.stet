@@ -95,12 +95,8 @@ proof fn countback_is_consistent(a: Card, b: Card, c: Card, rank: Size) {
   claim if wins_countback(a, c) { wins_countback(a, b) or wins_countback(b, c) }
   decreases a.waves.size - rank
 
-  if rank >= a.waves.size { return }
-  if a.counted(rank) > b.counted(rank) {
-    prove leads_at(a, b, rank)
-  } else if b.counted(rank) > c.counted(rank) {
-    prove leads_at(b, c, rank)
-  } else if a.counted(rank) == c.counted(rank) {
+  // The first rank at which the three aren't level settles it.
+  if rank < a.waves.size and a.counted(rank) == b.counted(rank) == c.counted(rank) {
     countback_is_consistent(a, b, c, rank + 1)
   }
 }
@@ -125,7 +121,7 @@ pub proof fn places_are_never_overfilled(cards: [Card], places: Places) {
   claim every at in 0..cards.size {
     advances(cards[at], rivals_of(cards, at), places) == is_through(cards[at], cards, places)
   } by {
-    counts_itself_once(cards, at)
+    counts_itself_once(cards, at)  // A surfer is level with themselves.
   }
 
   claim cards.count(card => is_through(card, cards, places)) <= places
@@ -133,14 +129,16 @@ pub proof fn places_are_never_overfilled(cards: [Card], places: Places) {
   through = cards.filter(card => is_through(card, cards, places))
   if through.size == 0 { return }
   last = last_of(through)
-  prove is_through(last, cards, places)
   prove every card in cards {
     if is_through(card, cards, places) { not is_ahead(last, card) }
   }
 
+  // Everyone who's through is ahead of the last of them or level, and so counts against their
+  // place.
   prove cards.count(card => is_through(card, cards, places)) <= worst_place(last, cards)
 }
 
+// This is why counting a surfer's rivals and counting the whole heat agree.
 proof fn counts_itself_once(cards: [Card], at: Size) {
   require at < cards.size
   claim worst_place(cards[at], cards)
@@ -150,6 +148,7 @@ proof fn counts_itself_once(cards: [Card], at: Size) {
   prove identical(cards, cards[..at] + [cards[at]] + cards[at + 1..])
 }
 
+// A card that's ahead of none of the others.
 spec fn last_of(cards: [Card]) -> Card {
   require cards.size > 0
   claim cards.has(result)
@@ -178,7 +177,6 @@ pub proof fn better_waves_never_hurt(better: Card, card: Card, rivals: [Card], p
   require is_nowhere_worse(better, card)
   claim if advances(card, rivals, places) { advances(better, rivals, places) }
 
-  prove not is_ahead(card, better)
   prove every rival in rivals {
     if is_ahead(card, rival) { is_ahead(better, rival) }
   } by {
