@@ -19,3 +19,18 @@
 5. If I get the score that I'm told I need, or more, I advance. If I get less, I don't.
 6. I'm told that no wave is enough only when even a perfect 10 wouldn't do it.
 7. A mistake in the file is pointed out, and never turns into a result.
+
+## Other rules
+- Keywords, penalties and jerseys match whatever their capitals.
+- `judges`, `advance` and `penalty` have no defaults. Leaving one out or giving it twice is a
+  mistake, and so is a heat with no surfers. Only the first mistake is reported.
+- The file is UTF-8, with no control characters or text direction marks, apart from tabs and line
+  endings.
+- A comment takes a whole line, so a title or a name may have a `#` in it.
+- A wave that wasn't ridden counts as 0.00, so a wave that scored 0.00 doesn't break a tie.
+- A third wave doesn't move up to replace a penalized one. An interference call isn't tied to a wave,
+  and changes no marks.
+- A disqualified surfer is listed last with no place, and doesn't advance even into an empty place.
+  Anyone else may advance without riding a wave, if there's room.
+- Tied surfers are listed in the file's order, and the next place is skipped, as in 1, 2, 2, 4.
+- There's no limit on waves, so one more is always taken to be allowed.
