@@ -73,7 +73,7 @@ Proved, for any marks and any number of surfers and waves:
 - A wave's score, a stand-in mark and a total, with or without a penalty, follow the arithmetic above.
 - A higher total always ranks higher, and the countback decides only between equal totals. Surfers
   who aren't disqualified tie just when they're level on every wave.
-- No more surfers advance than there are places, and a penalty never advances anyone.
+- No more surfers advance than there are places, and a penalty never helps the offender advance.
 - Whatever marks the next wave gets, the surfer advances just when its score reaches the needed one.
   If there's no needed score, no marks would advance them.
 
