@@ -1,6 +1,10 @@
 # Notes
 
 ## Open questions about the spec
+- **May one judge sway a wave that has a missing mark?** The spec leaves missing marks to the
+  builder. Here rule 1 decides, and the answer is no. So a stand-in isn't the plain average of the
+  other marks, which would score `7 7 7 0 -` as 6.43. And a wave that only two of three judges marked
+  is refused, since no score for `7 0 -` is safe from both. The scorer has to get a third mark.
 - **Does a countback see a penalized wave at its full score?** The spec doesn't say. Here it counts
   for what the penalty leaves, so that points which were taken away can't win a tie.
 - **Is a needed score any number, or one that the judges can give?** Five judges can give 6.50 or

@@ -56,8 +56,9 @@ Add a line as each wave is judged, and run the command again.
 
 - **A wave** is the average of its marks without one highest and one lowest, to the nearest
   hundredth. A half rounds up, here and below. The ranking uses these rounded scores.
-- **A missing mark** becomes the average of the wave's other marks, to the nearest tenth, before any
-  are dropped. More than half of the judges must have marked the wave.
+- **A missing mark** becomes the average of the wave's other marks without their highest and lowest,
+  to the nearest tenth. The wave is then scored as usual, so `7 7 7 0 -` scores 7.00. More than half
+  of the judges, and at least three, must have marked the wave.
 - **A total** is the best two waves. One interference halves or removes whichever wave is second
   best at the time, and a halved wave is rounded before it's added. A second disqualifies.
 - **Equal totals** go to a countback: the best wave, then each next best, as they count after the

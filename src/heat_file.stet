@@ -3,7 +3,7 @@ import unicode
 import ./cards { Penalty }
 import ./heat { Heat, Rules, Surfer, Wave }
 import ./ranking { Places }
-import ./scoring { Mark, PanelSize, Tenths, stand_in_mark, wave_score }
+import ./scoring { Mark, PanelSize, Tenths, wave_score, with_stand_ins }
 
 table Keyword  | usage: Str {
   heat         | "`heat TITLE`"
@@ -27,6 +27,7 @@ type Problem =
   | bad_mark(Text)
   | wrong_mark_count(found: Size, judges: PanelSize)
   | too_few_marks(given: Size, judges: PanelSize)
+  | only_two_marks
 
 // There's no line number if the mistake is that something was left out.
 pub type Mistake { line_number: Int?, problem: Problem }
@@ -48,6 +49,8 @@ pub fn Mistake.message(self) -> Text {
       "expected {judges} marks, one for each judge, but found {found}"
     :too_few_marks(given, judges) =>
       "a wave needs marks from more than half of the {judges} judges, but this has {given}"
+    :only_two_marks =>
+      "a wave needs 3 marks, since the highest and lowest are dropped, but this has 2"
   }
 }
 
@@ -129,8 +132,8 @@ fn parse_wave(words: [Str], judges: PanelSize) -> Wave {
   if words.size != judges { fail Problem.wrong_mark_count(words.size, judges) }
   stand_ins = judges - marks.size
   if marks.size <= stand_ins { fail Problem.too_few_marks(marks.size, judges) }
-  marks.grow_by(stand_ins, stand_in_mark(marks))
-  Wave { score: wave_score(marks), stand_ins }
+  if marks.size < 3 { fail Problem.only_two_marks }
+  Wave { score: wave_score(with_stand_ins(marks, judges)), stand_ins }
 }
 
 fn parse_mark(word: Str) -> Mark? {

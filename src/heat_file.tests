@@ -14,19 +14,19 @@ test "a file with every kind of line" {
   input = """
     # The final.
     heat Heat #3
-    judges 3
+    judges 4
     advance 1
     penalty remove
 
     surfer Red Ana  de Souza
     surfer Blue
-    wave Red 7 7.5 8.0
+    wave Red 7 7.5 8.0 7.5
     interference Blue
-    wave Red 10 - 9
+    wave Red 10 - 9 9.5
     """
   expect parse(input) == Heat {
     title: "Heat #3",
-    rules: Rules { judges: 3, places: 1, penalty: :remove },
+    rules: Rules { judges: 4, places: 1, penalty: :remove },
     surfers: [
       Surfer {
         jersey: "Red",
@@ -45,8 +45,18 @@ test "capitals, tabs, CR LF and a byte-order mark make no difference" {
 }
 
 test "a missing mark is the others' average, and is there when the extremes are dropped" {
-  expect wave_from("6.0 - 6.5 7.0 9.0") == Wave { score: 6.87, stand_ins: 1 }  // 6.5, 7.0 and 7.1.
-  expect wave_from("- 4 - 5 9") == Wave { score: 5.67, stand_ins: 2 }          // 5, 6 and 6.
+  expect wave_from("6.0 - 6.5 7.0 9.0") == Wave { score: 6.77, stand_ins: 1 }  // 6.5, 6.8 and 7.0.
+  expect wave_from("- 4 - 5 9") == Wave { score: 5.00, stand_ins: 2 }          // 5, 5 and 5.
+}
+
+test "a dropped mark doesn't come back through a stand-in" {
+  marks = each("7 7 7 0 7", "7 7 7 0 -", "7 7 0 - -", "7 7 7 10 -", "- 10 - 7 7")
+  expect wave_from(marks).score == 7.00
+}
+
+test "two marks of three are refused, since either judge could make or break the score" {
+  expect complaint("judges 3\nsurfer Red\nwave Red 7 0 -")
+    == "line 3: a wave needs 3 marks, since the highest and lowest are dropped, but this has 2"
 }
 
 test "a wave that most judges didn't mark is refused" {
@@ -109,4 +119,25 @@ test "a line that means nothing isn't skipped" {
   not_text = "line 1: it isn't UTF-8 text, or it has a control character"
   expect complaint([0xff]) == not_text
   expect complaint(each("surfer \u{1b}[2J", "# note\rinterference Red")) == not_text
+}
+
+type Gaps = Int where 0 <= it <= 4
+
+test "no single judge can take a score outside the others' marks, however many are missing" (
+  rogue: Mark,
+  first: Mark,
+  rest: List<Mark>,
+  gaps: Gaps,
+) {
+  others = rest + [first]
+  marks = "{rogue} {others.map(mark => "{mark}").join(" ")}{" -".repeat(gaps)}"
+  rules = start.replace("judges 5", "judges {1 + others.size + gaps}")
+  heat = parse("{rules}wave Red {marks}") catch _ {
+    expect others.size < 2 or others.size < gaps
+    return
+  }
+
+  score = heat.surfers[0].waves[0].score
+  expect others.any(mark => 10 * mark.units <= score.units)
+  expect others.any(mark => 10 * mark.units >= score.units)
 }

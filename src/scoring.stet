@@ -23,6 +23,15 @@ fn average_hundredths(tenths: Int, count: Int) -> Int {
   (20 * tenths + count) / (2 * count)
 }
 
+// The sum of the marks without one highest and one lowest.
+fn kept_tenths(marks: [Mark]) -> Int {
+  require marks.size >= 3
+
+  lowest = marks.min() else panic("there are marks")
+  highest = marks.max() else panic("there are marks")
+  marks.sum(mark => mark.units) - lowest.units - highest.units
+}
+
 pub fn wave_score(marks: [Mark]) -> Score {
   require marks.size >= 3
 
@@ -35,19 +44,35 @@ pub fn wave_score(marks: [Mark]) -> Score {
     )
   }
 
-  lowest = marks.min() else panic("there are marks")
-  highest = marks.max() else panic("there are marks")
-  kept = marks.sum(mark => mark.units) - lowest.units - highest.units
-  Points.units(average_hundredths(kept, marks.size - 2))
+  Points.units(average_hundredths(kept_tenths(marks), marks.size - 2))
 }
 
-// The mark that stands in for a judge who gave none: the average of the marks that were given. It's
-// rounded to a mark that a judge could give, so a short panel has no scores that a full one lacks.
-pub fn stand_in_mark(given: [Mark]) -> Mark {
-  require given.size >= 1
-  claim is_rounded(result.units, given.sum(mark => mark.units), given.size)
+// The mark that stands in for a judge who gave none: the average of the marks that were given. It
+// leaves out their highest and lowest, or a mark that the score drops would come back through it.
+// It's rounded to a mark that a judge could give, so a short panel has no scores that a full one
+// lacks.
+fn stand_in_mark(given: [Mark]) -> Mark {
+  require given.size >= 3
+  claim if given.min() is some(lowest) and given.max() is some(highest) {
+    is_rounded(
+      result.units,
+      given.sum(mark => mark.units) - lowest.units - highest.units,
+      given.size - 2,
+    )
+  }
 
-  given.sum().div(given.size, :half_up)
+  Tenths.units(kept_tenths(given)).div(given.size - 2, :half_up)
+}
+
+// The marks that were given, and a stand-in for each judge who gave none.
+pub fn with_stand_ins(given: [Mark], judges: PanelSize) -> List<Mark> {
+  require 3 <= given.size <= judges
+  claim result.size == judges and result[..given.size] == given
+  claim every at in given.size..judges { result[at] == stand_in_mark(given) }
+
+  var marks = copy given
+  marks.grow_by(judges - given.size, stand_in_mark(given))
+  marks
 }
 
 // Whether a panel of this size can give this score. Five judges can give 6.50 and 6.53, but not

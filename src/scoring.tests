@@ -27,9 +27,9 @@ test "no single judge can take a score outside the other judges' marks" (
   expect others.any(mark => 10 * mark.units >= score.units)
 }
 
-test "a stand-in mark is the others' average, to the nearest tenth" {
-  expect stand_in_mark([6.0, 6.0, 6.0, 6.1]) == 6.0
-  expect stand_in_mark([6.0, 6.1]) == 6.1
+test "a stand-in mark is the others' average without their extremes, to the nearest tenth" {
+  expect stand_in_mark([0.0, 6.0, 6.0, 6.0, 6.1, 7.0]) == 6.0
+  expect stand_in_mark([0.0, 6.0, 6.1, 7.0]) == 6.1
 }
 
 // Marks whose middle ones add up to `tenths`.
