@@ -88,3 +88,40 @@ pub proof fn every_wave_is_possible(marks: [Mark]) {
   require marks.size >= 3
   claim is_possible(wave_score(marks), marks.size)
 }
+
+// Whatever one judge gives, the score stays within the range of the other judges' marks. That holds
+// for a full panel, and for one with any number of marks missing.
+pub proof fn no_judge_decides_alone(
+  given: [Mark],
+  judges: PanelSize,
+  rogue: Size,
+  low: Mark,
+  high: Mark,
+) {
+  require 3 <= given.size <= judges, rogue < given.size
+  require every at, mark in given { at == rogue or low <= mark <= high }
+  claim 10 * low.units <= wave_score(with_stand_ins(given, judges)).units <= 10 * high.units
+
+  kept_marks_are_the_others(given, rogue, low, high)
+  prove low <= stand_in_mark(given) <= high
+  kept_marks_are_the_others(with_stand_ins(given, judges), rogue, low, high)
+}
+
+proof fn kept_marks_are_the_others(marks: [Mark], rogue: Size, low: Mark, high: Mark) {
+  require marks.size >= 3, rogue < marks.size
+  require every at, mark in marks { at == rogue or low <= mark <= high }
+  claim (marks.size - 2) * low.units <= kept_tenths(marks) <= (marks.size - 2) * high.units
+
+  // At worst, the judge changes which one of the others' marks is left out.
+  others = marks.without(rogue)
+  sum_without(marks, rogue, mark => mark.units)
+  prove every mark in others { low <= mark <= high }
+  prove every at, mark in others {
+    (marks.size - 2) * low.units
+      <= others.sum(each => each.units) - mark.units
+      <= (marks.size - 2) * high.units
+  } by {
+    sum_without(others, at, each => each.units)
+    sum_bounds(others.without(at), each => each.units, low.units, high.units)
+  }
+}
