@@ -1,7 +1,7 @@
 // What a surfer needs on one more wave, if nobody else's score changes.
 import ./cards { Card }
 import ./ranking { Places, advances }
-import ./scoring { Mark, PanelSize, Points, Score, is_possible, wave_score }
+import ./scoring { Mark, PanelSize, Points, Score, is_possible, marks_giving, wave_score }
 
 // The lowest score that the judges can give which would advance this surfer, or none if there's no
 // such score. It tries each one against the real ranking, so it has no arithmetic of its own for
@@ -17,14 +17,41 @@ pub fn needed_score(card: Card, rivals: [Card], places: Places, judges: PanelSiz
     }
   }
 
+  // There's no such score only when even a perfect wave wouldn't do.
+  claim (result is none) == not advances(card.with_wave(10), rivals, places)
+
   for hundredths in 0..=1000 {
     score: Score = Points.units(hundredths)
     if is_possible(score, judges) and advances(card.with_wave(score), rivals, places) {
+      proof ranking.better_waves_never_hurt(
+        card.with_wave(10),
+        card.with_wave(score),
+        rivals,
+        places,
+      )
       return score
     }
   }
 
   none
+}
+
+// Some marks give exactly the needed score, however large the panel.
+pub proof fn the_needed_score_can_be_given(
+  card: Card,
+  rivals: [Card],
+  places: Places,
+  judges: PanelSize,
+) {
+  require judges <= 1 << 48  // No list can hold more marks.
+  claim if needed_score(card, rivals, places, judges) is some(needed) {
+    marks_giving(needed, judges).size == judges
+      and wave_score(marks_giving(needed, judges)) == needed
+  }
+
+  if needed_score(card, rivals, places, judges) is some(needed) {
+    scoring.every_possible_score_is_a_wave(needed, judges)
+  }
 }
 
 // Whatever marks the judges give the next wave, the surfer advances just when its score reaches the

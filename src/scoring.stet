@@ -89,6 +89,38 @@ pub proof fn every_wave_is_possible(marks: [Mark]) {
   claim is_possible(wave_score(marks), marks.size)
 }
 
+// The converse: a panel of any size has marks that give each of its possible scores exactly.
+pub proof fn every_possible_score_is_a_wave(score: Score, judges: PanelSize) {
+  require is_possible(score, judges)
+  require judges <= 1 << 48  // No list can hold more marks.
+  claim marks_giving(score, judges).size == judges
+  claim wave_score(marks_giving(score, judges)) == score
+
+  marks = marks_giving(score, judges)
+  tenths = (score.units * (judges - 2) + 5) / 10
+  prove marks.min() is some(lowest) and lowest.units == 0
+  prove marks.max() is some(highest) and highest.units == 100
+  prove marks.sum(mark => mark.units) == tenths + 100
+  prove is_rounded(score.units, 10 * tenths, judges - 2)
+}
+
+// Two marks to be dropped, and others whose average is as near to `score` as it can be.
+pub spec fn marks_giving(score: Score, judges: PanelSize) -> List<Mark> {
+  dropped: List<Mark> = [0.0, 10.0]
+  dropped + share_out((score.units * (judges - 2) + 5) / 10, judges - 2)
+}
+
+// `count` marks that add up to `tenths`.
+spec fn share_out(tenths: Int, count: Int) -> List<Mark> {
+  require 0 <= tenths <= 100 * count
+  claim result.size == count and result.sum(mark => mark.units) == tenths
+  decreases count
+
+  if count == 0 { return [] }
+  mark: Mark = Tenths.units(min(tenths, 100))
+  share_out(tenths - mark.units, count - 1) + [mark]
+}
+
 // Whatever one judge gives, the score stays within the range of the other judges' marks. That holds
 // for a full panel, and for one with any number of marks missing.
 pub proof fn no_judge_decides_alone(
