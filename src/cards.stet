@@ -40,6 +40,8 @@ pub fn Card.with_wave(self, score: Score) -> Card {
 // The score of the best wave at rank 0, of the second best at rank 1, and so on. A wave that wasn't
 // ridden is worth nothing.
 pub fn Card.wave(self, rank: Size) -> Score {
+  claim result == (@waves.get(rank) else 0)
+
   if rank < @waves.size { @waves[rank] } else { 0 }
 }
 

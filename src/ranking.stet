@@ -31,6 +31,10 @@ pub fn is_ahead(card: Card, rival: Card) -> Bool {
         or (card.total() == rival.total() and wins_countback(card, rival)))
   }
 
+  // A disqualified surfer is ahead of nobody, and behind everyone who isn't disqualified.
+  claim if card.sanction is :disqualified { not result }
+  claim if card.sanction is not :disqualified and rival.sanction is :disqualified { result }
+
   if card.is_disqualified() { return false }
   if rival.is_disqualified() { return true }
   if card.total() != rival.total() { return card.total() > rival.total() }
@@ -44,17 +48,49 @@ pub fn advances(card: Card, rivals: [Card], places: Places) -> Bool {
 
 pub type Status = advancing | tied_for_last_place | trailing | disqualified
 
+// Whether both surfers are still in the heat, and none of their waves separates them.
+pub spec fn is_level(a: Card, b: Card) -> Bool {
+  a.sanction is not :disqualified
+    and b.sanction is not :disqualified
+    and every rank in 0..max(a.waves.size, b.waves.size) { a.counted(rank) == b.counted(rank) }
+}
+
 // Surfers who are tied share a place, and the next place is skipped, as in 1, 2, 2, 4.
 pub data Standing { place: Int, is_tied: Bool, status: Status }
 
 pub fn standing(card: Card, rivals: [Card], places: Places) -> Standing {
+  claim result.place == 1 + rivals.count(rival => is_ahead(rival, card))
   claim (result.status is :advancing) == advances(card, rivals, places)
-  claim if card.sanction is :disqualified { result.status is :disqualified }
+  claim (result.status is :disqualified) == (card.sanction is :disqualified)
+
+  // There's a tie just when a rival is level on every wave.
+  claim if card.sanction is not :disqualified {
+    result.is_tied == rivals.any(rival => is_level(card, rival))
+  }
+
+  // A surfer and those level with them fill the places from theirs down. The status says which side
+  // of the cut those places are on.
+  spec level = rivals.count(rival => is_level(card, rival))
+  claim match result.status {
+    :advancing => result.place + level <= places
+    :tied_for_last_place => result.place <= places < result.place + level
+    :trailing => places < result.place
+    :disqualified => true
+  }
 
   // Nobody advances from below the cut, and only a tie holds back someone who's above it.
   claim if result.status is :advancing { result.place <= places }
-  claim if result.status is :trailing { result.place > places }
   claim if result.status is :tied_for_last_place { result.is_tied }
+
+  // Each rival is ahead, level or behind, and only one of those.
+  prove every rival in rivals {
+    if card.sanction is not :disqualified {
+      Int(is_ahead(rival, card)) + Int(is_level(card, rival)) + Int(is_ahead(card, rival)) == 1
+    }
+  } by {
+    never_both_ahead(card, rival)
+    if rival.sanction is not :disqualified { ties_are_level_on_every_wave(card, rival) }
+  }
 
   place = 1 + rivals.count(rival => is_ahead(rival, card))
   is_tied = rivals.any(rival => not is_ahead(rival, card) and not is_ahead(card, rival))
@@ -103,8 +139,7 @@ proof fn countback_is_consistent(a: Card, b: Card, c: Card, rank: Size) {
 
 pub proof fn ties_are_level_on_every_wave(a: Card, b: Card) {
   require not a.is_disqualified(), not b.is_disqualified()
-  claim (not is_ahead(a, b) and not is_ahead(b, a))
-    == every rank in 0..max(a.waves.size, b.waves.size) { a.counted(rank) == b.counted(rank) }
+  claim (not is_ahead(a, b) and not is_ahead(b, a)) == is_level(a, b)
 }
 
 // How many surfers in the heat are ahead of this one or level with them, counting themselves.
@@ -187,6 +222,12 @@ pub proof fn better_waves_never_hurt(better: Card, card: Card, rivals: [Card], p
 pub proof fn a_penalty_never_helps(clean: Card, punished: Card, rivals: [Card], places: Places) {
   require clean.sanction is :clean, clean.waves == punished.waves
   claim if advances(punished, rivals, places) { advances(clean, rivals, places) }
+  claim standing(clean, rivals, places).place <= standing(punished, rivals, places).place
 
   better_waves_never_hurt(clean, punished, rivals, places)
+  prove every rival in rivals {
+    if is_ahead(rival, clean) { is_ahead(rival, punished) }
+  } by {
+    ranking_is_consistent(rival, punished, clean)
+  }
 }
