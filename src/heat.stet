@@ -14,5 +14,14 @@ pub data Surfer { jersey: Text, name: Text, waves: List<Wave> = [], interference
 pub data Heat { title: Text?, rules: Rules, surfers: List<Surfer> }
 
 pub fn Surfer.card(self, penalty: Penalty) -> Card {
+  claim is_permutation(result.waves, @waves.map(wave => wave.score))
+
+  // One interference brings the event's penalty, and a second disqualifies.
+  claim match result.sanction {
+    :clean => @interferences == 0
+    :penalized(applied) => @interferences == 1 and applied == penalty
+    :disqualified => @interferences >= 2
+  }
+
   Card.new(@waves.map(wave => wave.score), sanction_for(@interferences, penalty))
 }

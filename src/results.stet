@@ -8,17 +8,49 @@ import ./scoring { Score }
 // `needed` is none for a surfer who's already advancing, and for one whom no wave would advance.
 pub data Row { surfer: Surfer, card: Card, standing: Standing, needed: Score? }
 
+// Everyone's card, in the file's order.
+pub spec fn cards_of(heat: Heat) -> List<Card> {
+  heat.surfers.map(surfer => surfer.card(heat.rules.penalty))
+}
+
+// Whether `row` has the surfer at `at` and their own card, with the standing and the needed score
+// that this card gets against all the other cards in the heat.
+pub spec fn is_row_of(row: Row, heat: Heat, at: Size) -> Bool {
+  require at < heat.surfers.size
+
+  rivals = cards_of(heat).without(at)
+  row.surfer == heat.surfers[at]
+    and row.card == cards_of(heat)[at]
+    and row.standing == standing(row.card, rivals, heat.rules.places)
+    and if row.standing.status is :advancing {
+      row.needed is none
+    } else {
+      row.needed == needed_score(row.card, rivals, heat.rules.places, heat.rules.judges)
+    }
+}
+
 // One row for each surfer, from first place to last. Tied surfers stay in the file's order.
 pub fn tabulate(heat: Heat) -> List<Row> {
   claim result.size == heat.surfers.size
   claim every at in 1..result.size { result[at - 1].standing.place <= result[at].standing.place }
+
+  // Nobody is left out or listed twice, and each row is right for its surfer.
+  claim is_permutation(result.map(row => row.surfer), heat.surfers)
+  claim every row in result {
+    any at in 0..heat.surfers.size { is_row_of(row, heat, at) }
+  }
 
   cards = heat.surfers.map(surfer => surfer.card(heat.rules.penalty))
   var rows = List.filled_by(cards.size, at => {
     row_for(heat.surfers[at], cards[at], rivals_of(cards, at), heat.rules)
   })
 
+  prove identical(cards, cards_of(heat))
+  prove every at, row in rows { is_row_of(row, heat, at) }
+  prove identical(rows.map(row => row.surfer), heat.surfers)
+  spec unsorted = rows
   rows.sort_by(row => row.standing.place)
+  proof permutation_map(rows, unsorted, row => row.surfer)
   rows
 }
 
