@@ -142,12 +142,29 @@ pub proof fn ties_are_level_on_every_wave(a: Card, b: Card) {
   claim (not is_ahead(a, b) and not is_ahead(b, a)) == is_level(a, b)
 }
 
+// Fewer surfers are ahead of a winner than of the surfer they beat, so sorting by place ranks them.
+pub proof fn winners_place_higher(winner: Card, loser: Card, cards: [Card]) {
+  require cards.has(winner)
+  claim if is_ahead(winner, loser) {
+    cards.count(other => is_ahead(other, winner)) < cards.count(other => is_ahead(other, loser))
+  }
+
+  if not is_ahead(winner, loser) { return }
+  never_both_ahead(winner, winner)
+  prove every other in cards {
+    if is_ahead(other, winner) { is_ahead(other, loser) }
+  } by {
+    never_both_ahead(winner, loser)
+    ranking_is_consistent(other, loser, winner)
+  }
+}
+
 // How many surfers in the heat are ahead of this one or level with them, counting themselves.
 spec fn worst_place(card: Card, cards: [Card]) -> Int {
   cards.count(other => not is_ahead(card, other))
 }
 
-spec fn is_through(card: Card, cards: [Card], places: Places) -> Bool {
+pub spec fn is_through(card: Card, cards: [Card], places: Places) -> Bool {
   not card.is_disqualified() and worst_place(card, cards) <= places
 }
 

@@ -2,7 +2,7 @@
 import ./cards { Card }
 import ./heat { Heat, Rules, Surfer }
 import ./needs { needed_score }
-import ./ranking { Standing, rivals_of, standing }
+import ./ranking { Places, Standing, is_ahead, rivals_of, standing }
 import ./scoring { Score }
 
 // `needed` is none for a surfer who's already advancing, and for one whom no wave would advance.
@@ -40,6 +40,14 @@ pub fn tabulate(heat: Heat) -> List<Row> {
     any at in 0..heat.surfers.size { is_row_of(row, heat, at) }
   }
 
+  // No more rows say "advancing" than there are places.
+  claim result.count(row => row.standing.status is :advancing) <= heat.rules.places
+
+  // Nobody is listed below a surfer whom they beat.
+  claim every upper in 0..result.size, lower in upper..result.size {
+    not is_ahead(result[lower].card, result[upper].card)
+  }
+
   cards = heat.surfers.map(surfer => surfer.card(heat.rules.penalty))
   var rows = List.filled_by(cards.size, at => {
     row_for(heat.surfers[at], cards[at], rivals_of(cards, at), heat.rules)
@@ -48,9 +56,28 @@ pub fn tabulate(heat: Heat) -> List<Row> {
   prove identical(cards, cards_of(heat))
   prove every at, row in rows { is_row_of(row, heat, at) }
   prove identical(rows.map(row => row.surfer), heat.surfers)
+  proof rows_never_overfill(rows, cards, heat.rules.places)
+  prove every at, row in rows {
+    row.standing.place == 1 + cards.count(other => is_ahead(other, row.card))
+  } by {
+    ranking.never_both_ahead(cards[at], cards[at])
+    prove identical(cards, cards[..at] + [cards[at]] + cards[at + 1..])
+  }
+
   spec unsorted = rows
   rows.sort_by(row => row.standing.place)
   proof permutation_map(rows, unsorted, row => row.surfer)
+  prove every row in rows {
+    cards.has(row.card)
+      and row.standing.place == 1 + cards.count(other => is_ahead(other, row.card))
+  }
+
+  prove every upper in 0..rows.size, lower in upper..rows.size {
+    not is_ahead(rows[lower].card, rows[upper].card)
+  } by {
+    ranking.winners_place_higher(rows[lower].card, rows[upper].card, cards)
+  }
+
   rows
 }
 
@@ -63,4 +90,21 @@ fn row_for(surfer: Surfer, card: Card, rivals: [Card], rules: Rules) -> Row {
   }
 
   Row { surfer, card, standing: current, needed }
+}
+
+proof fn rows_never_overfill(rows: [Row], cards: [Card], places: Places) {
+  require rows.size == cards.size
+  require every at, row in rows {
+    row.standing == standing(cards[at], cards.without(at), places)
+  }
+
+  claim rows.count(row => row.standing.status is :advancing) <= places
+
+  ranking.places_are_never_overfilled(cards, places)
+  prove every at, row in rows {
+    (row.standing.status is :advancing) == ranking.is_through(cards[at], cards, places)
+  }
+
+  prove rows.map(row => row.standing.status is :advancing)
+    == cards.map(card => ranking.is_through(card, cards, places))
 }
