@@ -82,3 +82,11 @@ pub fn Card.total(self) -> Points {
 }
 
 pub fn Card.is_disqualified(self) -> Bool { @sanction is :disqualified }
+
+// The same waves make the same card, in whatever order they were added.
+pub proof fn order_of_waves_is_ignored(a: Card, b: Card) {
+  require is_permutation(a.waves, b.waves), a.sanction == b.sanction
+  claim identical(a, b)
+
+  permutation_sorted(a.waves, b.waves, (better, worse) => better > worse)
+}

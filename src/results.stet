@@ -1,9 +1,9 @@
 // Applies the ranking and the needed scores to a whole heat.
 import ./cards { Card }
-import ./heat { Heat, Rules, Surfer }
+import ./heat { Heat, Rules, Surfer, Wave }
 import ./needs { needed_score }
 import ./ranking { Places, Standing, is_ahead, rivals_of, standing }
-import ./scoring { Score }
+import ./scoring { Mark, Score, wave_score, with_stand_ins }
 
 // `needed` is none for a surfer who's already advancing, and for one whom no wave would advance.
 pub data Row { surfer: Surfer, card: Card, standing: Standing, needed: Score? }
@@ -25,7 +25,8 @@ pub spec fn is_row_of(row: Row, heat: Heat, at: Size) -> Bool {
     and if row.standing.status is :advancing {
       row.needed is none
     } else {
-      row.needed == needed_score(row.card, rivals, heat.rules.places, heat.rules.judges)
+      needed_score(row.card, rivals, heat.rules.places, heat.rules.judges) returns _
+        and row.needed == needed_score(row.card, rivals, heat.rules.places, heat.rules.judges)
     }
 }
 
@@ -90,6 +91,48 @@ fn row_for(surfer: Surfer, card: Card, rivals: [Card], rules: Rules) -> Row {
   }
 
   Row { surfer, card, standing: current, needed }
+}
+
+// Whether `after` is `before` with `wave` added for the surfer at `at`, and nothing else changed.
+spec fn adds_wave(before: Heat, after: Heat, at: Size, wave: Wave) -> Bool {
+  at < before.surfers.size
+    and after.surfers.size == before.surfers.size
+    and after.rules == before.rules
+    and identical(after.surfers.without(at), before.surfers.without(at))
+    and identical(after.surfers[at].waves, before.surfers[at].waves + [wave])
+    and after.surfers[at].interferences == before.surfers[at].interferences
+}
+
+// The scorer adds a surfer's next wave, with or without missing marks, and tabulates the heat
+// again. The new row says "advancing" just when the wave reached the score that the old row asked
+// for.
+pub proof fn the_next_run_keeps_the_promise(
+  before: Heat,
+  after: Heat,
+  at: Size,
+  given: [Mark],
+  wave: Wave,
+  old_row: Row,
+  new_row: Row,
+) {
+  require 3 <= given.size <= before.rules.judges
+  require wave.score == wave_score(with_stand_ins(given, before.rules.judges))
+  require adds_wave(before, after, at, wave)
+  require is_row_of(old_row, before, at), is_row_of(new_row, after, at)
+  require old_row.standing.status is not :advancing
+  claim (new_row.standing.status is :advancing)
+    == (old_row.needed is some(needed) and wave.score >= needed)
+
+  rivals = cards_of(before).without(at)
+  prove identical(cards_of(after).without(at), rivals)
+  prove identical(
+    after.surfers[at].waves.map(each => each.score),
+    before.surfers[at].waves.map(each => each.score) + [wave.score],
+  )
+  prove is_permutation(new_row.card.waves, old_row.card.waves + [wave.score])
+  cards.order_of_waves_is_ignored(new_row.card, old_row.card.with_wave(wave.score))
+  marks = with_stand_ins(given, before.rules.judges)
+  needs.the_needed_score_is_the_truth(old_row.card, rivals, before.rules.places, marks)
 }
 
 proof fn rows_never_overfill(rows: [Row], cards: [Card], places: Places) {
