@@ -1,0 +1,169 @@
+// Generated heats, and a slow model of their results. The model is written from SPEC.md and
+// README.md, works in plain tenths and hundredths, and calls none of the code that it checks.
+
+// With so few levels, equal totals and long countbacks are common, with or without a halved wave.
+table Level | tenths: Int {
+  nothing   | 0
+  tiny      | 1
+  poor      | 20
+  fair      | 40
+  good      | 60
+  great     | 80
+  perfect   | 100
+}
+
+type Tenths = Int where 0 <= it <= 100
+
+// What one judge makes of a ride.
+type Opinion = agrees | a_tenth_more | gives(Tenths) | misses
+type Opinions = List<Opinion> where it.size <= 7
+
+// The judges who have no opinion listed agree with the level.
+data Ride { level: Level, opinions: Opinions }
+
+// An interference is called after that many of the surfer's waves, or after the last of them.
+type Turn = Int where 0 <= it <= 4
+type Calls = List<Turn> where it.size <= 2
+type Rides = List<Ride> where it.size <= 4
+
+// A surfer may begin with the same rides as the one before, so that uneven scores tie too.
+data Entry { rides: Rides, calls: Calls, repeats_previous: Bool, has_name: Bool }
+
+type Entries = List<Entry> where 1 <= it.size <= 5
+type Judges = Int where 3 <= it <= 13
+type Advance = Int where 1 <= it <= 3
+pub data Event { judges: Judges, advance: Advance, halves: Bool, entries: Entries }
+
+// Each judge's mark, or none if it's missing. No more are missing than a wave may lack.
+fn marks_for(ride: Ride, judges: Int) -> List<Int?> {
+  var marks = List<Int?>(), given = judges
+  for judge in 0..judges {
+    match ride.opinions.get(judge) else Opinion.agrees {
+      :misses if given - 1 >= 3 and 2 * (given - 1) > judges => {
+        marks.push(none)
+        given -= 1
+      }
+      :agrees | :misses => marks.push(ride.level.tenths)
+      :a_tenth_more => marks.push(min(ride.level.tenths + 1, 100))
+      :gives(tenths) => marks.push(tenths)
+    }
+  }
+
+  marks
+}
+
+// The marks for each wave of the surfer at `at`, in the order ridden.
+pub fn Event.waves(self, at: Int) -> List<List<Int?>> {
+  own = @entries[at].rides.map(ride => marks_for(ride, @judges))
+  if at > 0 and @entries[at].repeats_previous { @waves(at - 1) + own } else { own }
+}
+
+pub fn jersey(at: Int) -> Text { "J{at}" }
+
+// The heat file. The surfers take turns, so their waves and interferences are mixed together.
+pub fn Event.lines(self) -> List<Text> {
+  penalty = if @halves { "halve" } else { "remove" }
+  var lines: List<Text> = ["judges {@judges}", "advance {@advance}", "penalty {penalty}"]
+  for at, entry in @entries {
+    lines.push(if entry.has_name { "surfer {jersey(at)} Name {at}" } else { "surfer {jersey(at)}" })
+  }
+
+  waves = List.filled_by(@entries.size, at => @waves(at))
+  for turn in 0..=waves.sum(ridden => ridden.size) {
+    for at, entry in @entries {
+      for call in entry.calls {
+        if min(call, waves[at].size) == turn { lines.push("interference {jersey(at)}") }
+      }
+
+      if waves[at].get(turn) is some(marks) {
+        lines.push("wave {jersey(at)} {marks.map(written).join(" ")}")
+      }
+    }
+  }
+
+  lines
+}
+
+fn written(mark: Int?) -> Text {
+  if mark is some(tenths) { "{tenths / 10}.{tenths % 10}" } else { "-" }
+}
+
+fn divide(numerator: Int, denominator: Int) -> Int {
+  numerator / denominator + Int(2 * (numerator % denominator) >= denominator)
+}
+
+fn middle_sum(marks: [Int]) -> Int { marks.sorted()[1..marks.size - 1].sum() }
+
+fn score(marks: [Int?]) -> Int {
+  given = marks.filter_map(mark => mark)
+  stand_in = divide(middle_sum(given), given.size - 2)
+  divide(10 * middle_sum(marks.map(mark => mark else stand_in)), marks.size - 2)
+}
+
+// What the surfer's waves count for, with the best first and the penalized one second.
+fn Event.counted(self, at: Int, scores: [Int]) -> List<Int> {
+  var waves = scores.sorted().reversed()
+  if @entries[at].calls.size == 1 and waves.size >= 2 {
+    waves[1] = if @halves { waves[1].ceil_div(2) } else { 0 }
+  }
+
+  waves
+}
+
+// A list that's greater for a better surfer: their total, and then their waves from best to worst.
+fn Event.key(self, at: Int, scores: [Int]) -> List<Int> {
+  if @entries[at].calls.size >= 2 { return [-1] }
+  counted = @counted(at, scores)
+  var key: List<Int> = [counted.first_items(2).sum()]
+  key.extend(counted.filter(wave => wave > 0).sorted().reversed())
+  key
+}
+
+fn Event.advances(self, keys: [List<Int>], at: Int) -> Bool {
+  keys[at] != [-1] and keys.count(key => key >= keys[at]) <= @advance
+}
+
+fn Event.needed(self, keys_now: [List<Int>], at: Int) -> Int? {
+  var keys = copy keys_now
+  scores = @waves(at).map(score)
+  kept = @judges - 2
+  for tenths in 0..=100 * kept {
+    one_more = divide(10 * tenths, kept)
+    keys[at] = @key(at, scores + [one_more])
+    if @advances(keys, at) { return one_more }
+  }
+
+  none
+}
+
+// `at` is the surfer's position in the file.
+pub data Outcome {
+  at: Int,
+  scores: List<Int>,
+  counted: List<Int>,
+  total: Int,
+  place: Int,
+  is_tied: Bool,
+  is_disqualified: Bool,
+  advances: Bool,
+  needed: Int?,
+}
+
+// Each surfer's outcome, from first place to last.
+pub fn Event.outcomes(self) -> List<Outcome> {
+  scores = List.filled_by(@entries.size, at => @waves(at).map(score))
+  keys = List.filled_by(@entries.size, at => @key(at, scores[at]))
+  outcomes = List.filled_by(@entries.size, at => Outcome {
+    at,
+    scores: scores[at],
+    counted: @counted(at, scores[at]),
+    total: keys[at][0],
+    place: 1 + keys.count(key => key > keys[at]),
+    is_tied: keys.count(key => key == keys[at]) > 1,
+    is_disqualified: @entries[at].calls.size >= 2,
+    advances: @advances(keys, at),
+    needed: if @advances(keys, at) { none } else { @needed(keys, at) },
+  })
+
+  outcomes.sorted_by(outcome => (outcome.place, outcome.at))
+}
