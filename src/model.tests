@@ -167,3 +167,75 @@ pub fn Event.outcomes(self) -> List<Outcome> {
 
   outcomes.sorted_by(outcome => (outcome.place, outcome.at))
 }
+
+fn points(hundredths: Int) -> Text { "{hundredths / 100}.{(hundredths % 100).zero_pad(2)}" }
+
+fn Event.effect(self) -> Text {
+  if @halves { "halves the second-best wave" } else { "removes the second-best wave" }
+}
+
+// The lines that the scorer should see, with single spaces between the columns.
+pub fn Event.printed(self) -> List<Text> {
+  advance = if @advance == 1 { "The winner advances" } else { "The top {@advance} advance" }
+  var lines: List<Text> = [
+    "{@judges} judges. {advance}. Interference {@effect()}.",
+    "",
+    "Place Surfer Total Best Second Status",
+  ]
+
+  outcomes = @outcomes()
+  for outcome in outcomes { lines.push(@standings_line(outcome)) }
+  if outcomes.any(outcome => outcome.scores.size > 0) {
+    lines.push("")
+    lines.push("Waves, in the order ridden")
+    for outcome in outcomes {
+      lines.push(jersey(outcome.at) + outcome.scores.map(score => " {points(score)}").join(""))
+    }
+  }
+
+  notes = outcomes.flat_map(outcome => @notes(outcome, outcomes))
+  if notes.size > 0 { lines.push("") }
+  lines + notes
+}
+
+fn Event.standings_line(self, outcome: Outcome) -> Text {
+  at = outcome.at
+  surfer = if @entries[at].has_name { "Name {at} ({jersey(at)})" } else { jersey(at) }
+  if outcome.is_disqualified { return "- {surfer} - - - disqualified" }
+
+  tie = if outcome.is_tied { " (tie)" } else { "" }
+  best = outcome.counted.get(0).map(wave => points(wave)) else "-"
+  second = outcome.counted.get(1).map(wave => points(wave)) else "-"
+  need = outcome.needed.map(score => "needs {points(score)}") else "no single wave is enough"
+  status: Text = if outcome.advances {
+    "advancing"
+  } else if outcome.place <= @advance {
+    "tied at the cut, {need}"
+  } else {
+    need
+  }
+
+  "{outcome.place}{tie} {surfer} {points(outcome.total)} {best} {second} {status}"
+}
+
+fn Event.notes(self, outcome: Outcome, outcomes: [Outcome]) -> List<Text> {
+  var notes = List<Text>()
+  winners = outcomes.filter(other => other.total == outcome.total and other.place < outcome.place)
+  if winners.last() is some(winner) { notes.push("behind {jersey(winner.at)} on countback") }
+
+  calls = @entries[outcome.at].calls.size
+  if calls == 1 {
+    second = outcome.scores.sorted().reversed().get(1).map(wave => points(wave))
+    notes.push("interference {@effect()}, {second else "once there is one"}")
+  }
+
+  if calls >= 2 { notes.push("disqualified for {calls} interferences") }
+  for index, marks in @waves(outcome.at) {
+    missing = marks.count(mark => mark is none)
+    if missing == 0 { continue }
+    noun = if missing == 1 { "mark" } else { "marks" }
+    notes.push("wave {index + 1} uses the other judges' average for {missing} missing {noun}")
+  }
+
+  notes.map(note => "{jersey(outcome.at)}: {note}.")
+}

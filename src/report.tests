@@ -1,4 +1,5 @@
 import ./heat_file
+import ./model { Event }
 
 fn lines_for(file: Str) -> List<Text> {
   report(heat_file.parse(file)).lines().map(line => "{line}")
@@ -68,4 +69,16 @@ test "the ranking follows the rounded scores that are shown" {
     "1      B       11.07  6.07    5.00  advancing",
     "2      A       11.06  7.03    4.03  advancing",
   ]
+}
+
+test "a disqualification says how many interferences there were" {
+  calls = "interference A\n".repeat(3)
+  expect lines_for("judges 3\nadvance 1\npenalty halve\nsurfer A\n{calls}").last()
+    == "A: disqualified for 3 interferences."
+}
+
+// The fixed cases above check how the columns line up.
+test "every word and number that's printed matches the model" (event: Event) {
+  printed = lines_for(event.lines().join("\n")).map(line => line.words().list().join(" "))
+  expect printed == event.printed()
 }
