@@ -4,6 +4,7 @@ import unicode
 import ./cards { Penalty }
 import ./heat { Heat }
 import ./results { Row, tabulate }
+import ./scoring { Points }
 
 pub fn report(heat: Heat) -> Text {
   rows = tabulate(heat)
@@ -34,6 +35,20 @@ fn standings(rows: [Row]) -> Text {
 }
 
 fn standings_line(row: Row) -> List<Text> {
+  claim result.size == 6 and result[5] == status(row)
+
+  // The numbers that are shown read back as the very ones that were ranked.
+  claim if row.card.sanction is not :disqualified {
+    Points.read(result[2]) == row.card.total()
+      and (row.card.waves.size < 1 or Points.read(result[3]) == row.card.counted(0))
+      and (row.card.waves.size < 2 or Points.read(result[4]) == row.card.counted(1))
+  }
+
+  // The place has "(tie)" after it just when there's a tie.
+  claim if row.card.sanction is not :disqualified {
+    result[0] == "{row.standing.place}" + if row.standing.is_tied { " (tie)" } else { "" }
+  }
+
   surfer = if row.surfer.name.is_empty() {
     row.surfer.jersey
   } else {
@@ -50,6 +65,14 @@ fn counted(row: Row, rank: Size) -> Text {
 }
 
 fn status(row: Row) -> Text {
+  claim (result == "advancing") == (row.standing.status is :advancing)
+  claim if row.standing.status is :tied_for_last_place | :trailing {
+    match row.needed {
+      some(score) => result.ends_with("needs {score}")
+      none => result.ends_with("no single wave is enough")
+    }
+  }
+
   need = if row.needed is some(score) { "needs {score}" } else { "no single wave is enough" }
   match row.standing.status {
     :advancing => "advancing"
