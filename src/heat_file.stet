@@ -122,8 +122,23 @@ fn Draft.add_wave(edit self, jersey: Str, words: [Str]) {
 }
 
 fn parse_wave(words: [Str], judges: PanelSize) -> Wave {
+  // A wave is accepted just when each judge has a mark or a dash, and enough of them have marks.
+  spec given = words.filter_map(word => parse_mark(word))
+  spec dashes = words.count(word => word == "-")
+  claim succeeds
+    == (words.size == judges
+      and given.size >= 3
+      and given.size > dashes
+      and every word in words { word == "-" or parse_mark(word) is not none })
+  claim if succeeds {
+    result.score == wave_score(with_stand_ins(given, judges)) and result.stand_ins == dashes
+  }
+
   var marks = List<Mark>()
-  for word in words {
+  for at, word in words {
+    invariant marks == words[..at].filter_map(each => parse_mark(each))
+    invariant marks.size + words[..at].count(each => each == "-") == at
+
     if word != "-" {
       marks.push(parse_mark(word) else fail Problem.bad_mark(word))
     }
@@ -137,6 +152,8 @@ fn parse_wave(words: [Str], judges: PanelSize) -> Wave {
 }
 
 fn parse_mark(word: Str) -> Mark? {
+  claim if word == "-" { result is none }
+
   // `read` would also take a sign or an exponent, which can only be a slip here.
   if not word.bytes.all(byte => byte.is_digit() or byte == '.') { return none }
   Mark.of(try Tenths.read(word))

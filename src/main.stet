@@ -22,6 +22,13 @@ data Options { file: cli.FileOrDash? }
 Options is cli.Cli { file as "FILE" }
 
 fn main() -> u8 {
+  // Results are printed only for a file with no mistake, and success means that they all were.
+  claim if heat_file.parse failed _ { result == 1 }
+  claim before io.with_stdout(_) { heat_file.parse returned _ }
+  claim if heat_file.parse called and result == 0 {
+    any heat_file.parse(_) returned heat { io.printed() == report(heat).bytes }
+  }
+
   options = cli.read<Options>("heatscore") catch e { return cli.report(e) }
   input = io.reader_or_stdin(options.file?.path()).read_all() catch e {
     return io.report(2, "heatscore: {e}")
