@@ -1,3 +1,5 @@
+import ./model { Event }
+
 const start = "judges 5\nadvance 2\npenalty halve\nsurfer Red\n"
 
 fn complaint(input: [u8]) -> Text {
@@ -140,4 +142,59 @@ test "no single judge can take a score outside the others' marks, however many a
   score = heat.surfers[0].waves[0].score
   expect others.any(mark => 10 * mark.units <= score.units)
   expect others.any(mark => 10 * mark.units >= score.units)
+}
+
+test "every mark is read exactly" {
+  for tenths in 0..=100 {
+    expect wave_from(" {tenths / 10}.{tenths % 10}".repeat(5)).score.units == 10 * tenths
+  }
+}
+
+type Slip =
+  | misspelled_keyword
+  | unknown_surfer_rides
+  | unknown_surfer_interferes
+  | extra_mark
+  | lost_mark
+  | lost_decimal_point
+  | no_marks_given
+  | two_calls_on_a_line
+  | hidden_line
+
+// A line that's wrong wherever it stands, in a heat with this many judges.
+fn line_with(slip: Slip, judges: Int) -> Text {
+  all_but_one = " 5".repeat(judges - 1)
+  match slip {
+    :misspelled_keyword => "interferance J0"
+    :unknown_surfer_rides => "wave J9 5{all_but_one}"
+    :unknown_surfer_interferes => "interference J9"
+    :extra_mark => "wave J0 5 5{all_but_one}"
+    :lost_mark => "wave J0{all_but_one}"
+    :lost_decimal_point => "wave J0{all_but_one} 75"
+    :no_marks_given => "wave J0{" -".repeat(judges)}"
+    :two_calls_on_a_line => "interference J0 J0"
+    :hidden_line => "# A note.\rinterference J0"
+  }
+}
+
+test "a slip anywhere in a heat is pointed out by its line" (
+  event: Event,
+  slip: Slip,
+  position: u8,
+) {
+  // Comments and blank lines are counted too.
+  var lines = event.lines()
+  lines.insert(0, "# A heat.")
+  lines.insert(2, "")
+  at = Int(position) % (lines.size + 1)
+  lines.insert(at, line_with(slip, event.judges))
+  expect complaint(lines.join("\n")).starts_with("line {at + 1}: ")
+}
+
+test "no rule, title or surfer may be given again later" (event: Event) {
+  lines = event.lines()
+  file = "heat Final\n{lines.join("\n")}\n"
+  for again in lines.first_items(3 + event.entries.size) + ["heat Final"] {
+    expect complaint(file + again).starts_with("line {lines.size + 2}: there's already a ")
+  }
 }

@@ -18,6 +18,14 @@ echo 'judges 2' | "$PROGRAM" > out 2> err || code=$?
 [ ! -s out ]
 grep -q '^heatscore: line 1: ' err
 
+# Results that can't be written aren't taken for a success.
+if [ -w /dev/full ]; then
+  code=0
+  "$PROGRAM" small.heat > /dev/full 2> err || code=$?
+  [ "$code" = 3 ]
+  grep -q '^heatscore: the output is incomplete: ' err
+fi
+
 # 100 surfers have the same 50 waves, so every countback runs to its end.
 {
   rules
