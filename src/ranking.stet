@@ -88,7 +88,6 @@ pub fn standing(card: Card, rivals: [Card], places: Places) -> Standing {
       Int(is_ahead(rival, card)) + Int(is_level(card, rival)) + Int(is_ahead(card, rival)) == 1
     }
   } by {
-    never_both_ahead(card, rival)
     if rival.sanction is not :disqualified { ties_are_level_on_every_wave(card, rival) }
   }
 
@@ -150,7 +149,8 @@ pub proof fn winners_place_higher(winner: Card, loser: Card, cards: [Card]) {
   }
 
   if not is_ahead(winner, loser) { return }
-  never_both_ahead(winner, winner)
+
+  // Whoever is ahead of the winner is ahead of the loser, and so is the winner.
   prove every other in cards {
     if is_ahead(other, winner) { is_ahead(other, loser) }
   } by {
@@ -181,9 +181,6 @@ pub proof fn places_are_never_overfilled(cards: [Card], places: Places) {
   through = cards.filter(card => is_through(card, cards, places))
   if through.size == 0 { return }
   last = last_of(through)
-  prove every card in cards {
-    if is_through(card, cards, places) { not is_ahead(last, card) }
-  }
 
   // Everyone who's through is ahead of the last of them or level, and so counts against their
   // place.
@@ -195,9 +192,6 @@ proof fn counts_itself_once(cards: [Card], at: Size) {
   require at < cards.size
   claim worst_place(cards[at], cards)
     == 1 + rivals_of(cards, at).count(rival => not is_ahead(cards[at], rival))
-
-  never_both_ahead(cards[at], cards[at])
-  prove identical(cards, cards[..at] + [cards[at]] + cards[at + 1..])
 }
 
 // A card that's ahead of none of the others.
@@ -242,6 +236,8 @@ pub proof fn a_penalty_never_helps(clean: Card, punished: Card, rivals: [Card], 
   claim standing(clean, rivals, places).place <= standing(punished, rivals, places).place
 
   better_waves_never_hurt(clean, punished, rivals, places)
+
+  // A rival who beats the clean card beats the punished one too.
   prove every rival in rivals {
     if is_ahead(rival, clean) { is_ahead(rival, punished) }
   } by {

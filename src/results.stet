@@ -58,20 +58,15 @@ pub fn tabulate(heat: Heat) -> List<Row> {
   prove every at, row in rows { is_row_of(row, heat, at) }
   prove identical(rows.map(row => row.surfer), heat.surfers)
   proof rows_never_overfill(rows, cards, heat.rules.places)
+
+  // Nobody is ahead of themselves, so every place can be counted over the same list of cards.
   prove every at, row in rows {
     row.standing.place == 1 + cards.count(other => is_ahead(other, row.card))
   } by {
     ranking.never_both_ahead(cards[at], cards[at])
-    prove identical(cards, cards[..at] + [cards[at]] + cards[at + 1..])
   }
 
-  spec unsorted = rows
   rows.sort_by(row => row.standing.place)
-  proof permutation_map(rows, unsorted, row => row.surfer)
-  prove every row in rows {
-    cards.has(row.card)
-      and row.standing.place == 1 + cards.count(other => is_ahead(other, row.card))
-  }
 
   prove every upper in 0..rows.size, lower in upper..rows.size {
     not is_ahead(rows[lower].card, rows[upper].card)
@@ -123,6 +118,7 @@ pub proof fn the_next_run_keeps_the_promise(
   claim (new_row.standing.status is :advancing)
     == (old_row.needed is some(needed) and wave.score >= needed)
 
+  // The rivals are as they were, and the new card is the one that the search tried.
   rivals = cards_of(before).without(at)
   prove identical(cards_of(after).without(at), rivals)
   prove identical(
@@ -144,10 +140,4 @@ proof fn rows_never_overfill(rows: [Row], cards: [Card], places: Places) {
   claim rows.count(row => row.standing.status is :advancing) <= places
 
   ranking.places_are_never_overfilled(cards, places)
-  prove every at, row in rows {
-    (row.standing.status is :advancing) == ranking.is_through(cards[at], cards, places)
-  }
-
-  prove rows.map(row => row.standing.status is :advancing)
-    == cards.map(card => ranking.is_through(card, cards, places))
 }

@@ -98,8 +98,6 @@ pub proof fn every_possible_score_is_a_wave(score: Score, judges: PanelSize) {
 
   marks = marks_giving(score, judges)
   tenths = (score.units * (judges - 2) + 5) / 10
-  prove marks.min() is some(lowest) and lowest.units == 0
-  prove marks.max() is some(highest) and highest.units == 100
   prove marks.sum(mark => mark.units) == tenths + 100
   prove is_rounded(score.units, 10 * tenths, judges - 2)
 }
@@ -139,6 +137,7 @@ pub proof fn no_judge_decides_alone(
   kept_marks_are_the_others(with_stand_ins(given, judges), rogue, low, high)
 }
 
+// The marks that are kept average within any range that holds all the marks but one.
 proof fn kept_marks_are_the_others(marks: [Mark], rogue: Size, low: Mark, high: Mark) {
   require marks.size >= 3, rogue < marks.size
   require every at, mark in marks { at == rogue or low <= mark <= high }
@@ -146,14 +145,11 @@ proof fn kept_marks_are_the_others(marks: [Mark], rogue: Size, low: Mark, high: 
 
   // At worst, the judge changes which one of the others' marks is left out.
   others = marks.without(rogue)
-  sum_without(marks, rogue, mark => mark.units)
-  prove every mark in others { low <= mark <= high }
   prove every at, mark in others {
     (marks.size - 2) * low.units
       <= others.sum(each => each.units) - mark.units
       <= (marks.size - 2) * high.units
   } by {
-    sum_without(others, at, each => each.units)
     sum_bounds(others.without(at), each => each.units, low.units, high.units)
   }
 }
