@@ -23,7 +23,7 @@ Options is cli.Cli { file as "FILE" }
 
 fn main() -> u8 {
   // Results are printed only for a file with no mistake, and success means that they all were.
-  claim if heat_file.parse failed _ { result == 1 }
+  claim if heat_file.parse failed _ { result == 1 and io.printed() == "".bytes }
   claim before io.with_stdout(_) { heat_file.parse returned _ }
   claim if heat_file.parse called and result == 0 {
     any heat_file.parse(_) returned heat { io.printed() == report(heat).bytes }
