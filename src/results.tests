@@ -25,3 +25,29 @@ test "a heat's results match the model" (event: Event) {
     }
   }
 }
+
+// Whether the surfer advances after one more wave, whose kept marks add up to `tenths`.
+fn advances_after(event: Event, jersey: Str, tenths: Int) -> Bool {
+  kept = event.judges - 2
+  marks = List.filled_by(kept, judge => (tenths + judge) / kept)
+  wave = "wave {jersey} 0 10 {marks.map(mark => "{mark / 10}.{mark % 10}").join(" ")}"
+  rows = tabulate(heat_file.parse((event.lines() + [wave]).join("\n")))
+  rows.any(row => row.surfer.jersey == jersey and row.standing.status is :advancing)
+}
+
+test "adding the needed wave to the file advances a surfer, and a tenth less doesn't" (
+  event: Event,
+) {
+  kept = event.judges - 2
+  for row in tabulate(heat_file.parse(event.lines().join("\n"))) {
+    if row.standing.status is :advancing { continue }
+    if row.needed is some(needed) {
+      // The lowest sum of marks that rounds to the needed score.
+      tenths = ((2 * needed.units - 1) * kept).ceil_div(20)
+      expect advances_after(event, row.surfer.jersey, tenths)
+      expect not advances_after(event, row.surfer.jersey, tenths - 1)
+    } else {
+      expect not advances_after(event, row.surfer.jersey, 100 * kept)
+    }
+  }
+}
