@@ -15,7 +15,7 @@
 
 ## Rules that must always hold
 1. My wave's score is the average of its marks without one highest and one lowest, so no single
-   judge can make or break it.
+   judge can make or break it. Even with marks missing, it stays within the other judges' range.
 2. My total is my best two waves, less my penalty, and a penalty never helps me.
 3. I'm ranked on the very numbers that I'm shown: by total, then by best wave, then by each next
    best. If nothing separates two of us, we're shown as tied.

@@ -69,17 +69,39 @@ Add a line as each wave is judged, and run the command again.
 
 ## What's proved, and what's tested
 
-Proved, for any marks and any number of surfers and waves:
+Proved, for any marks and any number of judges, surfers and waves:
 
 - A wave's score, a stand-in mark and a total, with or without a penalty, follow the arithmetic above.
-- A higher total always ranks higher, and the countback decides only between equal totals. Surfers
-  who aren't disqualified tie just when they're level on every wave.
-- No more surfers advance than there are places, and a penalty never helps the offender advance.
-- Whatever marks the next wave gets, the surfer advances just when its score reaches the needed one.
-  If there's no needed score, no marks would advance them.
+  One interference brings the penalty, and a second disqualifies.
+- No one judge can take a wave's score outside the range of the other judges' marks, even when some
+  are missing.
+- A higher total always ranks higher, and the countback decides only between equal totals. A
+  disqualified surfer ranks below everyone who isn't.
+- Each surfer has one row, worked out from their own waves and interferences against everyone else's.
+  Nobody's row is below that of a surfer whom they beat.
+- A place is one more than the number of surfers ahead. Unless the surfer is disqualified, it's marked
+  "(tie)" just when a rival is level on every wave, and they're "advancing" just when there's room
+  for them and everyone level with them.
+- No more rows say "advancing" than there are places. A penalty never gives the offender a better
+  place, or helps them advance.
+- The text of a row's total, best wave and second wave reads back as the very numbers that were
+  ranked, and its status has the needed score that was found.
+- If a surfer who isn't advancing gets one more wave, with any marks, and nothing else changes, their
+  new row says "advancing" just when that wave reached the needed score. There's no needed score just
+  when a perfect 10 wouldn't do.
+- Some set of marks gives exactly the needed score, on any panel of up to 2^48 judges.
+- A wave's marks are accepted just when each judge has a mark or a `-`, and enough have marks.
+- If the reader finds a mistake, the command prints no results and exits with 1. If it reads a heat
+  and exits with 0, it has printed that heat's whole report.
 
-Only tested:
+The proofs are about calls that return, so they don't rule out a crash. They stop at the reader on one
+side, and at the text of each row's cells on the other. These are only tested:
 
-- Reading the file, counting interferences, handing each surfer's waves and rivals to the proved
-  rules, numbering the places and printing. Generated heats are compared with a separate slow model.
-- That some set of marks gives exactly the needed score. Every score is tried for 3 to 15 judges.
+- **Reading the file:** splitting it into lines and words, reading each number, giving each wave and
+  interference to the right surfer, and finding every other mistake and its line. Generated heats get
+  a wrong or repeated line, and damaged files mustn't cause a crash.
+- **The rest of the report:** putting the rows into a table, the heading, the names, the words "tied
+  at the cut" and "disqualified", the list of waves, the notes, and the order of tied surfers.
+- **The two together.** For generated heats, every word and number that's printed is compared with a
+  separate slow model. They have up to 5 surfers and 13 judges, with uneven and missing marks, and
+  interferences anywhere among the waves. Titles and the alignment of columns have only fixed cases.
