@@ -46,6 +46,15 @@ test "capitals, tabs, CR LF and a byte-order mark make no difference" {
   ) == parse("{start}interference Red")
 }
 
+test "a no-break or wide space separates words as a plain one does" {
+  space = each("\u{A0}", "\u{202F}", "\u{3000}")
+  expect complaint_about("surfer Red{space}Ana") == "line 5: there's already a surfer in `Red`"
+  expect complaint_about("surfer {space}").starts_with("line 5: expected `surfer JERSEY`")
+
+  file = "{start} \n # A note.\nsurfer Blue Kai Mahoe\nwave Red 7 7.5 - 8 7.5 \n"
+  expect parse(file.replace(" ", space)) == parse(file)
+}
+
 test "a missing mark is the others' average, and is there when the extremes are dropped" {
   expect wave_from("6.0 - 6.5 7.0 9.0") == Wave { score: 6.77, stand_ins: 1 }  // 6.5, 6.8 and 7.0.
   expect wave_from("- 4 - 5 9") == Wave { score: 5.00, stand_ins: 2 }          // 5, 5 and 5.
