@@ -28,8 +28,9 @@
 - Keywords, penalties and jerseys match whatever their capitals.
 - `judges`, `advance` and `penalty` have no defaults. Leaving one out or giving it twice is a
   mistake, and so is a heat with no surfers. Only the first mistake is reported.
-- The file is UTF-8, with no control characters or text direction marks, apart from tabs and line
-  endings.
+- The file is UTF-8, with no control characters or text direction marks, apart from tabs, line
+  endings, and form feeds at either end of a line.
+- Any kind of space separates words, even a no-break one.
 - A comment takes a whole line, so a title or a name may have a `#` in it.
 - A wave that wasn't ridden counts as 0.00, so a wave that scored 0.00 doesn't break a tie.
 - A third wave doesn't move up to replace a penalized one. An interference call isn't tied to a wave,

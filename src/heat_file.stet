@@ -78,9 +78,10 @@ fn Draft.add_line(edit self, line: [u8]) {
 
   // A control character could hide one line inside another, or garble the scorer's terminal.
   if text.chars.any(c => c != '\t' and c.is_unsafe_to_print()) { fail Problem.not_text }
-  if text.is_empty() or text.starts_with("#") { return }
 
-  words = text.words().list()
+  words = unicode.words(text)
+  if words.is_empty() or words[0].starts_with("#") { return }
+
   keyword = Keyword.from_name(words[0].lower_ascii()) else fail Problem.unknown_keyword(words[0])
   malformed = Problem.malformed(keyword)
   match (keyword, words[1..]) {
