@@ -96,6 +96,11 @@ test "a jersey belongs to exactly one surfer" {
     == "line 5: no earlier `surfer` line has the jersey `Rde`"
 }
 
+test "an invisible character doesn't make another jersey" {
+  expect complaint_about("surfer Red\u{200B}").starts_with("line 5: there's already a surfer in ")
+  expect complaint_about("surfer \u{200B}").starts_with("line 5: expected `surfer JERSEY`")
+}
+
 test "each rule is given once, and has no default" {
   expect complaint_about("advance 2") == "line 5: there's already a line that begins with `advance`"
   expect complaint(start.replace("penalty halve", ""))
