@@ -1,4 +1,5 @@
 import ./model { Event }
+import ./report { report }
 
 const start = "judges 5\nadvance 2\npenalty halve\nsurfer Red\n"
 
@@ -211,4 +212,39 @@ test "no rule, title or surfer may be given again later" (event: Event) {
   for again in lines.first_items(3 + event.entries.size) + ["heat Final"] {
     expect complaint(file + again).starts_with("line {lines.size + 2}: there's already a ")
   }
+}
+
+table Invisible    | text: Str {
+  soft_hyphen      | "\u{AD}"
+  zero_width_space | "\u{200B}"
+  non_joiner       | "\u{200C}"
+  joiner           | "\u{200D}"
+  word_joiner      | "\u{2060}"
+  emoji_selector   | "\u{FE0F}"
+  byte_order_mark  | "\u{FEFF}"
+  tag              | "\u{E0067}"
+}
+
+// The words that the scorer sees on each line of the results, or of the complaint.
+fn seen(lines: [Text]) -> List<Text> {
+  var text = report(parse(lines.join("\n"))) catch mistake { mistake.message() }
+  for invisible in Invisible.all { text = text.replace(invisible.text, "") }
+  text.lines().map(line => line.words().list().join(" "))
+}
+
+test "files that look the same get the same results, or the same complaint" (
+  event: Event,
+  pasted: List<(Invisible, u8)>,
+) {
+  last = each("", "# A note.", "heat The final", "surfer J0", "surfer ", "interference J9")
+  plain = event.lines() + [last]
+
+  // Starting from the last line, each gets one such character, anywhere in it.
+  var lines = copy plain
+  for from_end, (invisible, position) in pasted.first_items(lines.size) {
+    edit line = lines[plain.size - 1 - from_end]
+    line.insert(Int(position) % (line.size + 1), invisible.text)
+  }
+
+  expect seen(lines) == seen(plain)
 }
