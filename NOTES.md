@@ -30,6 +30,8 @@
   mistake, and so is a heat with no surfers. Only the first mistake is reported.
 - The file is UTF-8, with no control characters or text direction marks, apart from tabs, line
   endings, and form feeds at either end of a line.
+- Other invisible characters, such as a zero-width space or a byte-order mark, don't change what a
+  line means. Titles, jerseys and names are shown with theirs.
 - Any kind of space separates words, even a no-break one.
 - A comment takes a whole line, so a title or a name may have a `#` in it.
 - A wave that wasn't ridden counts as 0.00, so a wave that scored 0.00 doesn't break a tie.

@@ -54,7 +54,7 @@ pub fn Mistake.message(self) -> Text {
   }
 }
 
-// What the lines so far have said. The surfers are keyed by their jerseys' `unicode.name_key`.
+// What the lines so far have said. The surfers are keyed by their `jersey_key`.
 type Draft {
   title: Text? = none,
   judges: PanelSize? = none,
@@ -65,7 +65,7 @@ type Draft {
 
 pub fn parse(input: [u8]) -> Heat {
   var draft = Draft {}, line_number = 0
-  for line in (input.strip_prefix("\u{FEFF}") else input).split('\n') {
+  for line in input.split('\n') {
     line_number += 1
     draft.add_line(line) catch problem { fail Mistake { line_number, problem } }
   }
@@ -79,23 +79,37 @@ fn Draft.add_line(edit self, line: [u8]) {
   // A control character could hide one line inside another, or garble the scorer's terminal.
   if text.chars.any(c => c != '\t' and c.is_unsafe_to_print()) { fail Problem.not_text }
 
-  words = unicode.words(text)
+  // A line means what the scorer sees. Titles, jerseys and names are still shown as they were
+  // typed, since some scripts and emoji need their invisible joiners.
+  typed = unicode.words(text).filter(word => not visible(word).is_empty())
+  words = typed.map(visible)
   if words.is_empty() or words[0].starts_with("#") { return }
 
   keyword = Keyword.from_name(words[0].lower_ascii()) else fail Problem.unknown_keyword(words[0])
   malformed = Problem.malformed(keyword)
   match (keyword, words[1..]) {
-    (:heat, [_, ..]) => set_once(edit @title, words[1..].join(" "), keyword)
+    (:heat, [_, ..]) => set_once(edit @title, typed[1..].join(" "), keyword)
     (:judges, [count]) => set_once(edit @judges, parse_judges(count) else fail malformed, keyword)
     (:advance, [count]) => set_once(edit @places, parse_places(count) else fail malformed, keyword)
     (:penalty, [name]) =>
       set_once(edit @penalty, Penalty.from_name(name.lower_ascii()) else fail malformed, keyword)
-    (:surfer, [jersey, ..]) => @add_surfer(jersey, words[2..].join(" "))
+    (:surfer, [_, ..]) => @add_surfer(typed[1], typed[2..].join(" "))
     (:wave, [jersey, ..]) => @add_wave(jersey, words[2..])
     (:interference, [jersey]) => @surfer(jersey).interferences += 1
     else => fail malformed
   }
 }
+
+fn visible(word: Str) -> Text {
+  var text = ""
+  for c in word.chars {
+    if not unicode.is_default_ignorable(c) { text.push_char(c) }
+  }
+
+  text
+}
+
+fn jersey_key(jersey: Str) -> Text { unicode.name_key(visible(jersey)) }
 
 fn set_once<T>(edit setting: T?, take value: T, keyword: Keyword) {
   if setting is not none { fail Problem.repeated(keyword) }
@@ -107,13 +121,13 @@ fn parse_judges(word: Str) -> PanelSize? { PanelSize.of(try word.to_int()) }
 fn parse_places(word: Str) -> Places? { Places.of(try word.to_int()) }
 
 fn Draft.add_surfer(edit self, jersey: Str, name: Str) {
-  key = unicode.name_key(jersey)
+  key = jersey_key(jersey)
   if @surfers.has(key) { fail Problem.repeated_jersey(jersey) }
   @surfers[key] = Surfer { jersey, name }
 }
 
 fn Draft.surfer(self, jersey: Str) -> edit Surfer fails Problem {
-  @surfers.get(unicode.name_key(jersey)) else fail Problem.unknown_jersey(jersey)
+  @surfers.get(jersey_key(jersey)) else fail Problem.unknown_jersey(jersey)
 }
 
 fn Draft.add_wave(edit self, jersey: Str, words: [Str]) {

@@ -102,6 +102,13 @@ test "an invisible character doesn't make another jersey" {
   expect complaint_about("surfer \u{200B}").starts_with("line 5: expected `surfer JERSEY`")
 }
 
+test "a title, a jersey and a name keep their joiners" {
+  word = "علی\u{200C}رضا"
+  heat = parse("{start}heat {word}\nsurfer {word} {word}")
+  expect heat.title == word
+  expect heat.surfers[1] == Surfer { jersey: word, name: word }
+}
+
 test "each rule is given once, and has no default" {
   expect complaint_about("advance 2") == "line 5: there's already a line that begins with `advance`"
   expect complaint(start.replace("penalty halve", ""))
