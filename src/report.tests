@@ -77,6 +77,12 @@ test "a disqualification says how many interferences there were" {
     == "A: disqualified for 3 interferences."
 }
 
+// The average of 7, 7, 7 and 0 would make this wave 6.43.
+test "the note on a missing mark says what stood in for it" {
+  expect lines_for("judges 5\nadvance 1\npenalty halve\nsurfer A\nwave A 7 7 7 0 -").last_items(3)
+    == ["A   7.00", "", "A: wave 1 uses 7.0 for 1 missing mark."]
+}
+
 // The fixed cases above check how the columns line up.
 test "every word and number that's printed matches the model" (event: Event) {
   printed = lines_for(event.lines().join("\n")).map(line => line.words().list().join(" "))
