@@ -94,7 +94,7 @@ fn divide(numerator: Int, denominator: Int) -> Int {
 
 fn middle_sum(marks: [Int]) -> Int { marks.sorted()[1..marks.size - 1].sum() }
 
-fn score(marks: [Int?]) -> Int {
+pub fn score(marks: [Int?]) -> Int {
   given = marks.filter_map(mark => mark)
   stand_in = divide(middle_sum(given), given.size - 2)
   divide(10 * middle_sum(marks.map(mark => mark else stand_in)), marks.size - 2)

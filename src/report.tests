@@ -1,5 +1,6 @@
 import ./heat_file
 import ./model { Event }
+import ./scoring { Tenths }
 
 fn lines_for(file: Str) -> List<Text> {
   report(heat_file.parse(file)).lines().map(line => "{line}")
@@ -87,4 +88,23 @@ test "the note on a missing mark says what stood in for it" {
 test "every word and number that's printed matches the model" (event: Event) {
   printed = lines_for(event.lines().join("\n")).map(line => line.words().list().join(" "))
   expect printed == event.printed()
+}
+
+test "each score can be worked out again from the judges' marks and the notes" (event: Event) {
+  printed = lines_for(event.lines().join("\n"))
+  for outcome in event.outcomes() {
+    jersey = model.jersey(outcome.at)
+    for index, marks in event.waves(outcome.at) {
+      if not marks.has(none) { continue }
+
+      // A reader puts the note's mark in each gap, and scores the wave as for a full panel.
+      start = "{jersey}: wave {index + 1} uses "
+      note = printed.first_where(line => line.starts_with(start)) else panic("there's a note")
+      stand_in = Tenths.read(note.trim_prefix(start).cut(' ').0) else panic("it gives a mark")
+      score = model.score(marks.map(mark => mark else stand_in.units))
+
+      waves = printed.first_where(line => line.starts_with("{jersey} ")) else panic("it's listed")
+      expect waves.words().get(index + 1) == "{Points.units(score)}"
+    }
+  }
 }
