@@ -22,7 +22,7 @@ countbacks, and shows the lowest score that would advance each trailing surfer.
     Green   2.27
 
     Blue: behind Red on countback.
-    Blue: wave 2 uses the other judges' average for 1 missing mark.
+    Blue: wave 2 uses 6.0 for 1 missing mark.
     White: interference halves the second-best wave, 5.37.
 
 It exits with 1 for a mistake in the file, and says which line. It exits with 2 for a wrong option or

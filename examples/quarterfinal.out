@@ -14,5 +14,5 @@ White   8.07   5.37
 Green   2.27
 
 Blue: behind Red on countback.
-Blue: wave 2 uses the other judges' average for 1 missing mark.
+Blue: wave 2 uses 6.0 for 1 missing mark.
 White: interference halves the second-best wave, 5.37.

@@ -1,12 +1,14 @@
 // A heat, as the scorer recorded it.
 import ./cards { Card, Penalty, sanction_for }
 import ./ranking { Places }
-import ./scoring { PanelSize, Score }
+import ./scoring { Mark, PanelSize, Score }
 
 pub data Rules { judges: PanelSize, places: Places, penalty: Penalty }
 
-// `stand_ins` counts the judges who gave no mark.
-pub data Wave { score: Score, stand_ins: Size }
+// `count` judges gave no mark, and `mark` was used for each of them.
+pub data StandIn { mark: Mark, count: Size }
+
+pub data Wave { score: Score, stand_in: StandIn? = none }
 
 // The waves are in the order that they were ridden.
 pub data Surfer { jersey: Text, name: Text, waves: List<Wave> = [], interferences: Size = 0 }

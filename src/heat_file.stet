@@ -1,9 +1,9 @@
 // Reads a heat file. README.md describes the format.
 import unicode
 import ./cards { Penalty }
-import ./heat { Heat, Rules, Surfer, Wave }
+import ./heat { Heat, Rules, StandIn, Surfer, Wave }
 import ./ranking { Places }
-import ./scoring { Mark, PanelSize, Tenths, wave_score, with_stand_ins }
+import ./scoring { Mark, PanelSize, Tenths, stand_in_mark, wave_score, with_stand_ins }
 
 table Keyword  | usage: Str {
   heat         | "`heat TITLE`"
@@ -145,8 +145,15 @@ fn parse_wave(words: [Str], judges: PanelSize) -> Wave {
       and given.size >= 3
       and given.size > dashes
       and every word in words { word == "-" or parse_mark(word) is not none })
+  claim if succeeds { result.score == wave_score(with_stand_ins(given, judges)) }
+
+  // The stand-in that's recorded is the one that went into the score, for each dash.
   claim if succeeds {
-    result.score == wave_score(with_stand_ins(given, judges)) and result.stand_ins == dashes
+    match result.stand_in {
+      some(used) => used.count == dashes > 0
+        and every at in given.size..judges { with_stand_ins(given, judges)[at] == used.mark }
+      none => dashes == 0
+    }
   }
 
   var marks = List<Mark>()
@@ -160,10 +167,11 @@ fn parse_wave(words: [Str], judges: PanelSize) -> Wave {
   }
 
   if words.size != judges { fail Problem.wrong_mark_count(words.size, judges) }
-  stand_ins = judges - marks.size
-  if marks.size <= stand_ins { fail Problem.too_few_marks(marks.size, judges) }
+  missing = judges - marks.size
+  if marks.size <= missing { fail Problem.too_few_marks(marks.size, judges) }
   if marks.size < 3 { fail Problem.only_two_marks }
-  Wave { score: wave_score(with_stand_ins(marks, judges)), stand_ins }
+  stand_in = if missing > 0 { StandIn { mark: stand_in_mark(marks), count: missing } } else { none }
+  Wave { score: wave_score(with_stand_ins(marks, judges)), stand_in }
 }
 
 fn parse_mark(word: Str) -> Mark? {

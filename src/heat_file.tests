@@ -34,7 +34,10 @@ test "a file with every kind of line" {
       Surfer {
         jersey: "Red",
         name: "Ana de Souza",
-        waves: [Wave { score: 7.50, stand_ins: 0 }, Wave { score: 9.50, stand_ins: 1 }],
+        waves: [
+          Wave { score: 7.50 },
+          Wave { score: 9.50, stand_in: StandIn { mark: 9.5, count: 1 } },
+        ],
       },
       Surfer { jersey: "Blue", name: "", interferences: 1 },
     ],
@@ -56,9 +59,10 @@ test "a no-break or wide space separates words as a plain one does" {
   expect parse(file.replace(" ", space)) == parse(file)
 }
 
-test "a missing mark is the others' average, and is there when the extremes are dropped" {
-  expect wave_from("6.0 - 6.5 7.0 9.0") == Wave { score: 6.77, stand_ins: 1 }  // 6.5, 6.8 and 7.0.
-  expect wave_from("- 4 - 5 9") == Wave { score: 5.00, stand_ins: 2 }          // 5, 5 and 5.
+test "a stand-in for a missing mark is there when the extremes are dropped" {
+  expect wave_from("6.0 - 6.5 7.0 9.0")
+    == Wave { score: 6.77, stand_in: StandIn { mark: 6.8, count: 1 } }
+  expect wave_from("- 4 - 5 9") == Wave { score: 5.00, stand_in: StandIn { mark: 5.0, count: 2 } }
 }
 
 test "a dropped mark doesn't come back through a stand-in" {

@@ -94,10 +94,13 @@ fn divide(numerator: Int, denominator: Int) -> Int {
 
 fn middle_sum(marks: [Int]) -> Int { marks.sorted()[1..marks.size - 1].sum() }
 
-pub fn score(marks: [Int?]) -> Int {
+fn stand_in(marks: [Int?]) -> Int {
   given = marks.filter_map(mark => mark)
-  stand_in = divide(middle_sum(given), given.size - 2)
-  divide(10 * middle_sum(marks.map(mark => mark else stand_in)), marks.size - 2)
+  divide(middle_sum(given), given.size - 2)
+}
+
+pub fn score(marks: [Int?]) -> Int {
+  divide(10 * middle_sum(marks.map(mark => mark else stand_in(marks))), marks.size - 2)
 }
 
 // What the surfer's waves count for, with the best first and the penalized one second.
@@ -234,7 +237,7 @@ fn Event.notes(self, outcome: Outcome, outcomes: [Outcome]) -> List<Text> {
     missing = marks.count(mark => mark is none)
     if missing == 0 { continue }
     noun = if missing == 1 { "mark" } else { "marks" }
-    notes.push("wave {index + 1} uses the other judges' average for {missing} missing {noun}")
+    notes.push("wave {index + 1} uses {written(stand_in(marks))} for {missing} missing {noun}")
   }
 
   notes.map(note => "{jersey(outcome.at)}: {note}.")

@@ -100,11 +100,9 @@ fn notes(rows: [Row]) -> Text {
     if countback_note(row, rows[..at]) is some(note) { text.add("{note}\n") }
     if interference_note(row) is some(note) { text.add("{note}\n") }
     for index, wave in row.surfer.waves {
-      if wave.stand_ins == 0 { continue }
-      missing = wave.stand_ins.with_noun("missing mark")
-      text.add(
-        "{row.surfer.jersey}: wave {index + 1} uses the other judges' average for {missing}.\n"
-      )
+      stand_in = wave.stand_in else continue
+      missing = stand_in.count.with_noun("missing mark")
+      text.add("{row.surfer.jersey}: wave {index + 1} uses {stand_in.mark} for {missing}.\n")
     }
   }
 

@@ -51,7 +51,7 @@ pub fn wave_score(marks: [Mark]) -> Score {
 // leaves out their highest and lowest, or a mark that the score drops would come back through it.
 // It's rounded to a mark that a judge could give, so a short panel has no scores that a full one
 // lacks.
-fn stand_in_mark(given: [Mark]) -> Mark {
+pub fn stand_in_mark(given: [Mark]) -> Mark {
   require given.size >= 3
   claim if given.min() is some(lowest) and given.max() is some(highest) {
     is_rounded(
