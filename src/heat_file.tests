@@ -75,6 +75,10 @@ test "two marks of three are refused, since either judge could make or break the
     == "line 3: a wave needs 3 marks, since the highest and lowest are dropped, but this has 2"
 }
 
+test "one mark of three isn't told that a second would do" {
+  expect complaint("judges 3\nsurfer Red\nwave Red 7 - -").contains(" 3 marks")
+}
+
 test "a wave that most judges didn't mark is refused" {
   expect complaint_about("wave Red - - - 5 5")
     == "line 5: a wave needs marks from more than half of the 5 judges, but this has 2"
