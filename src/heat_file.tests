@@ -86,6 +86,19 @@ test "a wave that most judges didn't mark is refused" {
     == "line 3: a wave needs marks from more than half of the 4 judges, but this has 2"
 }
 
+test "a wave with too few marks is told the fewest that would be accepted" {
+  judges = each(3..14)
+  answers = List.filled_by(judges + 1, given => {
+    rules = start.replace("judges 5", "judges {judges}")
+    complaint("{rules}wave Red{" 5".repeat(given)}{" -".repeat(judges - given)}")
+  })
+
+  fewest = answers.find("accepted") else panic("a full panel is accepted")
+  for given, answer in answers {
+    expect if given < fewest { answer.contains(" {fewest} marks") } else { answer == "accepted" }
+  }
+}
+
 test "a mark has to be 0 to 10 in tenths" {
   word =
     each("10.1", "75", "-1", "-0", "7.55", "7,5", "1e1", ".", "7..5", "x", "99999999999999999999")
