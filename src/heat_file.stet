@@ -26,8 +26,7 @@ type Problem =
   | wave_before_judges
   | bad_mark(Text)
   | wrong_mark_count(found: Size, judges: PanelSize)
-  | too_few_marks(given: Size, judges: PanelSize)
-  | only_two_marks
+  | too_few_marks(given: Size, fewest: Int, judges: PanelSize)
 
 // There's no line number if the mistake is that something was left out.
 pub type Mistake { line_number: Int?, problem: Problem }
@@ -47,10 +46,8 @@ pub fn Mistake.message(self) -> Text {
     :bad_mark(word) => "`{word}` isn't a mark: write 0 to 10 in tenths, or - for a missing one"
     :wrong_mark_count(found, judges) =>
       "expected {judges} marks, one for each judge, but found {found}"
-    :too_few_marks(given, judges) =>
-      "a wave needs marks from more than half of the {judges} judges, but this has {given}"
-    :only_two_marks =>
-      "a wave needs 3 marks, since the highest and lowest are dropped, but this has 2"
+    :too_few_marks(given, fewest, judges) =>
+      "with {judges} judges, a wave needs at least {fewest} marks, but this has {given}"
   }
 }
 
@@ -167,9 +164,12 @@ fn parse_wave(words: [Str], judges: PanelSize) -> Wave {
   }
 
   if words.size != judges { fail Problem.wrong_mark_count(words.size, judges) }
+
+  // It takes most of the panel, and a mark to keep once the highest and lowest are dropped.
+  fewest = max(judges / 2 + 1, 3)
+  if marks.size < fewest { fail Problem.too_few_marks(marks.size, fewest, judges) }
+
   missing = judges - marks.size
-  if marks.size <= missing { fail Problem.too_few_marks(marks.size, judges) }
-  if marks.size < 3 { fail Problem.only_two_marks }
   stand_in = if missing > 0 { StandIn { mark: stand_in_mark(marks), count: missing } } else { none }
   Wave { score: wave_score(with_stand_ins(marks, judges)), stand_in }
 }

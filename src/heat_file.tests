@@ -72,7 +72,7 @@ test "a dropped mark doesn't come back through a stand-in" {
 
 test "two marks of three are refused, since either judge could make or break the score" {
   expect complaint("judges 3\nsurfer Red\nwave Red 7 0 -")
-    == "line 3: a wave needs 3 marks, since the highest and lowest are dropped, but this has 2"
+    == "line 3: with 3 judges, a wave needs at least 3 marks, but this has 2"
 }
 
 test "one mark of three isn't told that a second would do" {
@@ -81,9 +81,9 @@ test "one mark of three isn't told that a second would do" {
 
 test "a wave that most judges didn't mark is refused" {
   expect complaint_about("wave Red - - - 5 5")
-    == "line 5: a wave needs marks from more than half of the 5 judges, but this has 2"
+    == "line 5: with 5 judges, a wave needs at least 3 marks, but this has 2"
   expect complaint("judges 4\nsurfer Red\nwave Red - - 5 5")
-    == "line 3: a wave needs marks from more than half of the 4 judges, but this has 2"
+    == "line 3: with 4 judges, a wave needs at least 3 marks, but this has 2"
 }
 
 test "a wave with too few marks is told the fewest that would be accepted" {
