@@ -22,7 +22,11 @@ data Options { file: cli.FileOrDash? }
 Options is cli.Cli { file as "FILE" }
 
 fn main() -> u8 {
-  // Results are printed only for a file with no mistake, and success means that they all were.
+  // The reader gets the input whole. Once the options are read, there's no success without it.
+  claim before heat_file.parse(text) { io.Reader.read_all returned text }
+  claim if result == 0 { heat_file.parse called or cli.read failed _ }
+
+  // Results are printed only if the reader finds no mistake, and success means that they all were.
   claim if heat_file.parse failed _ { result == 1 and io.printed() == "".bytes }
   claim before io.with_stdout(_) { heat_file.parse returned _ }
   claim if heat_file.parse called and result == 0 {

@@ -44,6 +44,12 @@ fn standings_line(row: Row) -> List<Text> {
       and (row.card.waves.size < 2 or Points.read(result[4]) == row.card.counted(1))
   }
 
+  // No number is shown for a wave that wasn't ridden, or for a disqualified surfer.
+  claim every rank in row.card.waves.size..2 { result[3 + rank] == "-" }
+  claim if row.card.sanction is :disqualified {
+    result[0] == "-" and result[2] == "-" and result[3] == "-" and result[4] == "-"
+  }
+
   // The place has "(tie)" after it just when there's a tie.
   claim if row.card.sanction is not :disqualified {
     result[0] == "{row.standing.place}" + if row.standing.is_tied { " (tie)" } else { "" }
