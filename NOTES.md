@@ -4,7 +4,11 @@
 - **May one judge sway a wave that has a missing mark?** The spec leaves missing marks to the
   builder. Here rule 1 decides, and the answer is no. So a stand-in isn't the plain average of the
   other marks, which would score `7 7 7 0 -` as 6.43. And a wave that only two of three judges marked
-  is refused, since no score for `7 0 -` is safe from both. The scorer has to get a third mark.
+  is refused, since no score for `7 0 -` is safe from both. The scorer has to get a third mark, and
+  until then the heat has no results. The alternative is to average the two, and give up rule 1 there.
+- **Are jerseys that only look alike the same?** The spec doesn't say. Here `Red` with a Cyrillic `е`
+  is a second surfer, and a symbol that's drawn blank, such as U+2800, is a jersey. The alternative is
+  a fixed list of jerseys, or ASCII only, which would refuse other scripts.
 - **Does a countback see a penalized wave at its full score?** The spec doesn't say. Here it counts
   for what the penalty leaves, so that points which were taken away can't win a tie.
 - **Is a needed score any number, or one that the judges can give?** Five judges can give 6.50 or

@@ -26,7 +26,7 @@ countbacks, and shows the lowest score that would advance each trailing surfer.
     White: interference halves the second-best wave, 5.37.
 
 It exits with 1 for a mistake in the file, and says which line. It exits with 2 for a wrong option or
-a file that it can't read, and with 3 if it can't write the results.
+a file that it can't read, and with 3 if it can't write the results, or 141 if a pipe was closed.
 
 ## The heat file
 
@@ -85,21 +85,24 @@ Proved, for any marks and any number of judges, surfers and waves:
 - No more rows say "advancing" than there are places. A penalty never gives the offender a better
   place, or helps them advance.
 - The text of a row's total, best wave and second wave reads back as the very numbers that were
-  ranked, and its status has the needed score that was found.
+  ranked, and its status has the needed score that was found. A wave that wasn't ridden shows `-`, as
+  do all of a disqualified surfer's numbers.
 - If a surfer who isn't advancing gets one more wave, with any marks, and nothing else changes, their
   new row says "advancing" just when that wave reached the needed score. There's no needed score just
   when a perfect 10 wouldn't do.
 - Some set of marks gives exactly the needed score, on any panel of up to 2^48 judges.
-- A wave's marks are accepted just when each judge has a mark or a `-`, and enough have marks.
-- If the reader finds a mistake, the command prints no results and exits with 1. If it reads a heat
-  and exits with 0, it has printed that heat's whole report.
+- A wave's marks are accepted just when each judge has a mark or a `-`, and enough have marks. The
+  stand-in that's recorded for the wave's note is the one that went into its score.
+- If the reader finds a mistake, the command prints no results and exits with 1. If it gets past its
+  options and exits with 0, the reader was given the whole input, and the whole report was printed.
 
 The proofs are about calls that return, so they don't rule out a crash. They stop at the reader on one
 side, and at the text of each row's cells on the other. These are only tested:
 
 - **Reading the file:** splitting it into lines and words, reading each number, giving each wave and
   interference to the right surfer, and finding every other mistake and its line. Generated heats get
-  a wrong or repeated line, and damaged files mustn't cause a crash.
+  a wrong or repeated line, or invisible characters, and damaged files mustn't cause a crash.
+- **That a good file gets its results,** with exit code 0, and the codes for other failures.
 - **The rest of the report:** putting the rows into a table, the heading, the names, the words "tied
   at the cut" and "disqualified", the list of waves, the notes, and the order of tied surfers.
 - **The two together.** For generated heats, every word and number that's printed is compared with a
