@@ -84,7 +84,7 @@ pub fn Event.lines(self) -> List<Text> {
   lines
 }
 
-fn written(mark: Int?) -> Text {
+pub fn written(mark: Int?) -> Text {
   if mark is some(tenths) { "{tenths / 10}.{tenths % 10}" } else { "-" }
 }
 
@@ -94,7 +94,7 @@ fn divide(numerator: Int, denominator: Int) -> Int {
 
 fn middle_sum(marks: [Int]) -> Int { marks.sorted()[1..marks.size - 1].sum() }
 
-fn stand_in(marks: [Int?]) -> Int {
+pub fn stand_in(marks: [Int?]) -> Int {
   given = marks.filter_map(mark => mark)
   divide(middle_sum(given), given.size - 2)
 }

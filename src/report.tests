@@ -1,6 +1,6 @@
 import ./heat_file
 import ./model { Event }
-import ./scoring { Tenths }
+import ./scoring { Mark, Tenths }
 
 fn lines_for(file: Str) -> List<Text> {
   report(heat_file.parse(file)).lines().map(line => "{line}")
@@ -107,4 +107,22 @@ test "each score can be worked out again from the judges' marks and the notes" (
       expect waves.words().get(index + 1) == "{Points.units(score)}"
     }
   }
+}
+
+// The judges in an Event mostly agree, so its stand-ins are seldom rounded.
+test "the score and the stand-in match the model when every judge differs" (
+  first: [Mark; 4],
+  rest: List<Mark>,
+) {
+  gaps = each(1..=3)
+  var marks = List<Int?>()
+  for mark in first { marks.push(mark.units) }
+  for _ in 0..gaps { marks.push(none) }
+  for mark in rest { marks.push(mark.units) }
+
+  wave = "wave A {marks.map(model.written).join(" ")}"
+  printed = lines_for("judges {marks.size}\nadvance 1\npenalty halve\nsurfer A\n{wave}")
+  [scores, _, note] = printed.last_items(3) else panic("there's a wave and a note")
+  expect scores.words().last() == "{Points.units(model.score(marks))}"
+  expect note.starts_with("A: wave 1 uses {model.written(model.stand_in(marks))} for {gaps} ")
 }
