@@ -1,34 +1,34 @@
 # Notes
 
 ## Open questions about the spec
-- **May one judge sway a wave that has a missing mark?** The spec leaves missing marks to the
-  builder. Here rule 1 decides, and the answer is no. So a stand-in isn't the plain average of the
-  other marks, which would score `7 7 7 0 -` as 6.43. And a wave that only two of three judges marked
-  is refused, since no score for `7 0 -` is safe from both. The scorer has to get a third mark, and
-  until then the heat has no results. The alternative is to average the two, and give up rule 1 there.
-- **Are jerseys that only look alike the same?** The spec doesn't say. Here `Red` with a Cyrillic `е`
-  is a second surfer, and a symbol that's drawn blank, such as U+2800, is a jersey. The alternative is
-  a fixed list of jerseys, or ASCII only, which would refuse other scripts.
-- **Does a countback see a penalized wave at its full score?** The spec doesn't say. Here it counts
-  for what the penalty leaves, so that points which were taken away can't win a tie.
-- **Is a needed score any number, or one that the judges can give?** Five judges can give 6.50 or
-  6.53, and nothing between. The spec speaks of a "possible wave", so a surfer who has to beat 6.50
-  is told 6.53, where a broadcast would say 6.51.
-- **Who advances from a tie across the last advancing place?** The spec only says to show the tie.
-  Here none of them is called advancing, and each is told the score that would settle it.
+None.
 
 ## Rules that must always hold
 1. My wave's score is the average of its marks without one highest and one lowest, so no single
    judge can make or break it. Even with marks missing, it stays within the other judges' range.
+   The one exception is a wave that only two of three judges marked. It scores between their marks,
+   either judge can sway it, and the report always says that it had only two.
 2. My total is my best two waves, less my penalty, and a penalty never helps me.
 3. I'm ranked on the very numbers that I'm shown: by total, then by best wave, then by each next
    best. If nothing separates two of us, we're shown as tied.
 4. No more of us are told that we're advancing than there are places.
-5. If I get the score that I'm told I need, or more, I advance. If I get less, I don't.
+5. If I get the score that I'm told I need, or more, I advance. If I get less, I don't. That
+   holds however many judges marked the wave.
 6. I'm told that no wave is enough only when even a perfect 10 wouldn't do it.
 7. A mistake in the file is pointed out, and never turns into a result.
 
 ## Other rules
+- A wave is accepted whenever more than half of the judges marked it. Otherwise the complaint says
+  how many marks it needs.
+- With only two marks, the stand-in is their plain average, to the nearest tenth, and a half rounds
+  up. The wave scores that, and counts like any other. Its note ends "the average of only two judges."
+- A countback sees a penalized wave at what the penalty leaves, so points that were taken away can't
+  win a tie.
+- A needed score is one that the panel can give. With five judges, a surfer who has to beat 6.50 is
+  told 6.53.
+- Nobody who is tied across the cut is called advancing. Each is told the score that would settle it.
+- Jerseys that only look alike are different jerseys, so `Red` with a Cyrillic `е` is a second surfer.
+  A symbol that's drawn blank, such as U+2800, is a jersey.
 - Keywords, penalties and jerseys match whatever their capitals.
 - `judges`, `advance` and `penalty` have no defaults. Leaving one out or giving it twice is a
   mistake, and so is a heat with no surfers. Only the first mistake is reported.
