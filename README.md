@@ -52,6 +52,9 @@ Add a line as each wave is judged, and run the command again.
 | `wave JERSEY MARKS` | One mark for each judge, from 0 to 10 in tenths, or `-` if it's missing. |
 | `interference JERSEY` | One interference call. |
 
+Capitals and invisible characters don't make another jersey. But jerseys that only look alike are
+different jerseys: `Red` typed with a Cyrillic `е` can be entered as a second surfer, with no warning.
+
 ## How it scores
 
 - **A wave** is the average of its marks without one highest and one lowest, to the nearest

@@ -123,6 +123,13 @@ test "an invisible character doesn't make another jersey" {
   expect complaint_about("surfer \u{200B}").starts_with("line 5: expected `surfer JERSEY`")
 }
 
+test "jerseys that only look alike are different jerseys" {
+  look_alike = "R\u{435}d"  // With a Cyrillic letter.
+  expect parse("{start}surfer {look_alike}").surfers.map(each => each.jersey) == ["Red", look_alike]
+  expect complaint_about("interference {look_alike}")
+    == "line 5: no earlier `surfer` line has the jersey `{look_alike}`"
+}
+
 test "a title, a jersey and a name keep their joiners" {
   word = "علی\u{200C}رضا"
   heat = parse("{start}heat {word}\nsurfer {word} {word}")
