@@ -49,11 +49,12 @@ pub fn wave_score(marks: [Mark]) -> Score {
 
 // The mark that stands in for a judge who gave none: the average of the marks that were given. It
 // leaves out their highest and lowest, or a mark that the score drops would come back through it.
-// It's rounded to a mark that a judge could give, so a short panel has no scores that a full one
-// lacks.
+// With only two marks that would leave nothing, so both count. It's rounded to a mark that a judge
+// could give, so a short panel has no scores that a full one lacks.
 pub fn stand_in_mark(given: [Mark]) -> Mark {
-  require given.size >= 3
-  claim if given.min() is some(lowest) and given.max() is some(highest) {
+  require given.size >= 2
+  claim if given.size == 2 { is_rounded(result.units, given[0].units + given[1].units, 2) }
+  claim if given.size >= 3 and given.min() is some(lowest) and given.max() is some(highest) {
     is_rounded(
       result.units,
       given.sum(mark => mark.units) - lowest.units - highest.units,
@@ -61,12 +62,16 @@ pub fn stand_in_mark(given: [Mark]) -> Mark {
     )
   }
 
+  if given is [first, second] {
+    return Tenths.units(first.units + second.units).div(2, :half_up)
+  }
+
   Tenths.units(kept_tenths(given)).div(given.size - 2, :half_up)
 }
 
 // The marks that were given, and a stand-in for each judge who gave none.
 pub fn with_stand_ins(given: [Mark], judges: PanelSize) -> List<Mark> {
-  require 3 <= given.size <= judges
+  require 2 <= given.size <= judges
   claim result.size == judges and result[..given.size] == given
   claim every at in given.size..judges { result[at] == stand_in_mark(given) }
 

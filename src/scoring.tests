@@ -32,6 +32,24 @@ test "a stand-in mark is the others' average without their extremes, to the near
   expect stand_in_mark([0.0, 6.0, 6.1, 7.0]) == 6.1
 }
 
+test "with only two marks, the stand-in is their plain average, and a half goes up" {
+  expect stand_in_mark([7.0, 0.0]) == 3.5
+  expect stand_in_mark([6.0, 6.5]) == 6.3
+  expect stand_in_mark([0.0, 0.1]) == 0.1
+  expect stand_in_mark([10.0, 9.9]) == 10.0
+}
+
+test "any two marks of three score their stand-in, which lies between them" {
+  for first in 0..=100 {
+    for second in 0..=100 {
+      given: List<Mark> = [Tenths.units(first), Tenths.units(second)]
+      score = wave_score(with_stand_ins(given, 3))
+      expect score.units == 10 * stand_in_mark(given).units
+      expect 10 * min(first, second) <= score.units <= 10 * max(first, second)
+    }
+  }
+}
+
 // Marks whose middle ones add up to `tenths`.
 fn marks_adding_up_to(tenths: Int, judges: PanelSize) -> List<Mark> {
   var marks: List<Mark> = [0.0, 10.0], left = tenths
