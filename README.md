@@ -61,7 +61,11 @@ different jerseys: `Red` typed with a Cyrillic `е` can be entered as a second s
   hundredth. A half rounds up, here and below. The ranking uses these rounded scores.
 - **A missing mark** becomes the average of the wave's other marks without their highest and lowest,
   to the nearest tenth. The wave is then scored as usual, so `7 7 7 0 -` scores 7.00. More than half
-  of the judges, and at least three, must have marked the wave.
+  of the judges must have marked the wave.
+- **Two marks of three** are the one exception to the rule that no single judge can make or break a
+  wave. The stand-in is their plain average, to the nearest tenth, and the wave scores that:
+  `6 6.5 -` is 6.30, and `- 7 0` is 3.50. So it lies between the two marks, and either judge can sway
+  it. Its note always says that it's "the average of only two judges".
 - **A total** is the best two waves. One interference halves or removes whichever wave is second
   best at the time, and a halved wave is rounded before it's added. A second disqualifies.
 - **Equal totals** go to a countback: the best wave, then each next best, as they count after the
@@ -76,8 +80,8 @@ Proved, for any marks and any number of judges, surfers and waves:
 
 - A wave's score, a stand-in mark and a total, with or without a penalty, follow the arithmetic above.
   One interference brings the penalty, and a second disqualifies.
-- No one judge can take a wave's score outside the range of the other judges' marks, even when some
-  are missing.
+- If a wave has three marks or more, no one judge can take its score outside the range of the other
+  judges' marks, even when some are missing.
 - A higher total always ranks higher, and the countback decides only between equal totals. A
   disqualified surfer ranks below everyone who isn't.
 - Each surfer has one row, worked out from their own waves and interferences against everyone else's.

@@ -134,12 +134,11 @@ fn Draft.add_wave(edit self, jersey: Str, words: [Str]) {
 }
 
 fn parse_wave(words: [Str], judges: PanelSize) -> Wave {
-  // A wave is accepted just when each judge has a mark or a dash, and enough of them have marks.
+  // A wave is accepted just when each judge has a mark or a dash, and most of them have marks.
   spec given = words.filter_map(word => parse_mark(word))
   spec dashes = words.count(word => word == "-")
   claim succeeds
     == (words.size == judges
-      and given.size >= 3
       and given.size > dashes
       and every word in words { word == "-" or parse_mark(word) is not none })
   claim if succeeds { result.score == wave_score(with_stand_ins(given, judges)) }
@@ -165,8 +164,7 @@ fn parse_wave(words: [Str], judges: PanelSize) -> Wave {
 
   if words.size != judges { fail Problem.wrong_mark_count(words.size, judges) }
 
-  // It takes most of the panel, and a mark to keep once the highest and lowest are dropped.
-  fewest = max(judges / 2 + 1, 3)
+  fewest = judges / 2 + 1  // More than half of the panel.
   if marks.size < fewest { fail Problem.too_few_marks(marks.size, fewest, judges) }
 
   missing = judges - marks.size

@@ -70,13 +70,15 @@ test "a dropped mark doesn't come back through a stand-in" {
   expect wave_from(marks).score == 7.00
 }
 
-test "two marks of three are refused, since either judge could make or break the score" {
-  expect complaint("judges 3\nsurfer Red\nwave Red 7 0 -")
-    == "line 3: with 3 judges, a wave needs at least 3 marks, but this has 2"
+test "two marks of three are accepted, whichever judge missed the wave" {
+  rules = start.replace("judges 5", "judges 3")
+  expect parse("{rules}wave Red {each("7 0 -", "7 - 0", "- 7 0", "0 7 -")}").surfers[0].waves
+    == [Wave { score: 3.50, stand_in: StandIn { mark: 3.5, count: 1 } }]
 }
 
-test "one mark of three isn't told that a second would do" {
-  expect complaint("judges 3\nsurfer Red\nwave Red 7 - -").contains(" 3 marks")
+test "one mark of three is told that a second would do" {
+  expect complaint("judges 3\nsurfer Red\nwave Red 7 - -")
+    == "line 3: with 3 judges, a wave needs at least 2 marks, but this has 1"
 }
 
 test "a wave that most judges didn't mark is refused" {
@@ -185,13 +187,15 @@ test "no single judge can take a score outside the others' marks, however many a
   marks = "{rogue} {others.map(mark => "{mark}").join(" ")}{" -".repeat(gaps)}"
   rules = start.replace("judges 5", "judges {1 + others.size + gaps}")
   heat = parse("{rules}wave Red {marks}") catch _ {
-    expect others.size < 2 or others.size < gaps
+    expect 1 + others.size + gaps < 3 or others.size < gaps
     return
   }
 
+  // The one exception is two marks of three, where the score only has to lie between the two.
+  bounds: List<Mark> = if others.size == 1 and gaps == 1 { [rogue, first] } else { others }
   score = heat.surfers[0].waves[0].score
-  expect others.any(mark => 10 * mark.units <= score.units)
-  expect others.any(mark => 10 * mark.units >= score.units)
+  expect bounds.any(mark => 10 * mark.units <= score.units)
+  expect bounds.any(mark => 10 * mark.units >= score.units)
 }
 
 test "every mark is read exactly" {

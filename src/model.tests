@@ -39,7 +39,7 @@ fn marks_for(ride: Ride, judges: Int) -> List<Int?> {
   var marks = List<Int?>(), given = judges
   for judge in 0..judges {
     match ride.opinions.get(judge) else Opinion.agrees {
-      :misses if given - 1 >= 3 and 2 * (given - 1) > judges => {
+      :misses if 2 * (given - 1) > judges => {
         marks.push(none)
         given -= 1
       }
@@ -96,7 +96,7 @@ fn middle_sum(marks: [Int]) -> Int { marks.sorted()[1..marks.size - 1].sum() }
 
 pub fn stand_in(marks: [Int?]) -> Int {
   given = marks.filter_map(mark => mark)
-  divide(middle_sum(given), given.size - 2)
+  if given.size == 2 { divide(given.sum(), 2) } else { divide(middle_sum(given), given.size - 2) }
 }
 
 pub fn score(marks: [Int?]) -> Int {
@@ -237,7 +237,8 @@ fn Event.notes(self, outcome: Outcome, outcomes: [Outcome]) -> List<Text> {
     missing = marks.count(mark => mark is none)
     if missing == 0 { continue }
     noun = if missing == 1 { "mark" } else { "marks" }
-    notes.push("wave {index + 1} uses {written(stand_in(marks))} for {missing} missing {noun}")
+    note = "wave {index + 1} uses {written(stand_in(marks))} for {missing} missing {noun}"
+    notes.push(if @judges == 3 { "{note}, the average of only two judges" } else { note })
   }
 
   notes.map(note => "{jersey(outcome.at)}: {note}.")

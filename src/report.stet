@@ -2,13 +2,18 @@
 // nothing.
 import unicode
 import ./cards { Penalty }
-import ./heat { Heat }
+import ./heat { Heat, StandIn }
 import ./results { Row, tabulate }
-import ./scoring { Points }
+import ./scoring { PanelSize, Points }
 
 pub fn report(heat: Heat) -> Text {
   rows = tabulate(heat)
-  sections: List<Text> = [heading(heat), standings(rows), waves(rows), notes(rows)]
+  sections: List<Text> = [
+    heading(heat),
+    standings(rows),
+    waves(rows),
+    notes(rows, heat.rules.judges),
+  ]
   sections.filter(section => not section.is_empty()).join("\n")
 }
 
@@ -100,19 +105,24 @@ fn waves_line(row: Row) -> List<Text> {
 }
 
 // Explains whatever a reader couldn't work out from the two tables.
-fn notes(rows: [Row]) -> Text {
+fn notes(rows: [Row], judges: PanelSize) -> Text {
   var text = ""
   for at, row in rows {
     if countback_note(row, rows[..at]) is some(note) { text.add("{note}\n") }
     if interference_note(row) is some(note) { text.add("{note}\n") }
     for index, wave in row.surfer.waves {
       stand_in = wave.stand_in else continue
-      missing = stand_in.count.with_noun("missing mark")
-      text.add("{row.surfer.jersey}: wave {index + 1} uses {stand_in.mark} for {missing}.\n")
+      text.add("{stand_in_note(row.surfer.jersey, index, stand_in, judges)}\n")
     }
   }
 
   text
+}
+
+fn stand_in_note(jersey: Str, index: Size, stand_in: StandIn, judges: PanelSize) -> Text {
+  missing = stand_in.count.with_noun("missing mark")
+  warning = if judges - stand_in.count == 2 { ", the average of only two judges" } else { "" }
+  "{jersey}: wave {index + 1} uses {stand_in.mark} for {missing}{warning}."
 }
 
 fn countback_note(row: Row, above: [Row]) -> Text? {

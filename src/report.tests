@@ -84,6 +84,31 @@ test "the note on a missing mark says what stood in for it" {
     == ["A   7.00", "", "A: wave 1 uses 7.0 for 1 missing mark."]
 }
 
+test "a wave that two of three judges marked is scored, and flagged" {
+  file = """
+    judges 3
+    advance 1
+    penalty halve
+    surfer Red Ana
+    surfer Blue Kai
+    wave Red 7 7.5 8
+    wave Blue 6 6.5 -
+    """
+  expect lines_for(file) == [
+    "3 judges. The winner advances. Interference halves the second-best wave.",
+    "",
+    "Place  Surfer      Total  Best  Second  Status",
+    "1      Ana (Red)    7.50  7.50       -  advancing",
+    "2      Kai (Blue)   6.30  6.30       -  needs 1.30",
+    "",
+    "Waves, in the order ridden",
+    "Red    7.50",
+    "Blue   6.30",
+    "",
+    "Blue: wave 1 uses 6.3 for 1 missing mark, the average of only two judges.",
+  ]
+}
+
 // The fixed cases above check how the columns line up.
 test "every word and number that's printed matches the model" (event: Event) {
   printed = lines_for(event.lines().join("\n")).map(line => line.words().list().join(" "))
