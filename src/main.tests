@@ -26,6 +26,21 @@ test "a mistake gives its line, and no results" with scenarios {
   })
 }
 
+test "a wave that half of the judges or fewer marked gives no results" with scenarios {
+  rules = "advance 1\npenalty halve\nsurfer Red\n"
+  with_tool(() => {
+    expect run_command("", input: "judges 3\n{rules}wave Red 7 - -\n") == CommandResult {
+      exit_code: 1,
+      stderr: "heatscore: line 5: with 3 judges, a wave needs at least 2 marks, but this has 1\n",
+    }
+
+    expect run_command("", input: "judges 4\n{rules}wave Red 7 7 - -\n") == CommandResult {
+      exit_code: 1,
+      stderr: "heatscore: line 5: with 4 judges, a wave needs at least 3 marks, but this has 2\n",
+    }
+  })
+}
+
 test "a missing file, a wrong option and help" with scenarios {
   with_tool(() => {
     expect run_command("x")

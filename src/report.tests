@@ -109,8 +109,133 @@ test "a wave that two of three judges marked is scored, and flagged" {
   ]
 }
 
+test "each wave with two marks has its own note, whichever judge missed it" {
+  file = """
+    judges 3
+    advance 2
+    penalty halve
+    surfer Red
+    surfer Blue
+    surfer White
+    wave Red - 7 0
+    wave Blue 10 - 9.9
+    wave White 0 0.1 -
+    wave White 4 4 -
+    """
+  expect lines_for(file) == [
+    "3 judges. The top 2 advance. Interference halves the second-best wave.",
+    "",
+    "Place  Surfer  Total   Best  Second  Status",
+    "1      Blue    10.00  10.00       -  advancing",
+    "2      White    4.10   4.00    0.10  advancing",
+    "3      Red      3.50   3.50       -  needs 0.70",
+    "",
+    "Waves, in the order ridden",
+    "Blue   10.00",
+    "White   0.10   4.00",
+    "Red     3.50",
+    "",
+    "Blue: wave 1 uses 10.0 for 1 missing mark, the average of only two judges.",
+    "White: wave 1 uses 0.1 for 1 missing mark, the average of only two judges.",
+    "White: wave 2 uses 4.0 for 1 missing mark, the average of only two judges.",
+    "Red: wave 1 uses 3.5 for 1 missing mark, the average of only two judges.",
+  ]
+}
+
+test "a wave with two marks can tie with a fully marked one" {
+  file = """
+    judges 3
+    advance 1
+    penalty halve
+    surfer Red
+    surfer Blue
+    wave Red 6.3 6.3 6.3
+    wave Blue 6.2 6.3 -
+    """
+  expect lines_for(file) == [
+    "3 judges. The winner advances. Interference halves the second-best wave.",
+    "",
+    "Place    Surfer  Total  Best  Second  Status",
+    "1 (tie)  Red      6.30  6.30       -  tied at the cut, needs 0.10",
+    "1 (tie)  Blue     6.30  6.30       -  tied at the cut, needs 0.10",
+    "",
+    "Waves, in the order ridden",
+    "Red    6.30",
+    "Blue   6.30",
+    "",
+    "Blue: wave 1 uses 6.3 for 1 missing mark, the average of only two judges.",
+  ]
+}
+
+test "a wave with two marks is penalized like any other" {
+  file = """
+    judges 3
+    advance 1
+    penalty halve
+    surfer Red
+    surfer Blue
+    wave Red 8 8 8
+    wave Red 5 - 5.5
+    interference Red
+    wave Blue 6 6 6
+    wave Blue 4 4.5 5
+    """
+  expect lines_for(file) == [
+    "3 judges. The winner advances. Interference halves the second-best wave.",
+    "",
+    "Place  Surfer  Total  Best  Second  Status",
+    "1      Red     10.65  8.00    2.65  advancing",
+    "2      Blue    10.50  6.00    4.50  needs 4.70",
+    "",
+    "Waves, in the order ridden",
+    "Red    8.00   5.30",
+    "Blue   6.00   4.50",
+    "",
+    "Red: interference halves the second-best wave, 5.30.",
+    "Red: wave 2 uses 5.3 for 1 missing mark, the average of only two judges.",
+  ]
+}
+
+test "three marks of four still drop their extremes, and aren't flagged" {
+  file = """
+    judges 4
+    advance 1
+    penalty remove
+    surfer Red
+    surfer Blue
+    wave Red 7 7 0 -
+    wave Blue 6 6.5 7 9
+    """
+  expect lines_for(file) == [
+    "4 judges. The winner advances. Interference removes the second-best wave.",
+    "",
+    "Place  Surfer  Total  Best  Second  Status",
+    "1      Red      7.00  7.00       -  advancing",
+    "2      Blue     6.75  6.75       -  needs 0.30",
+    "",
+    "Waves, in the order ridden",
+    "Red    7.00",
+    "Blue   6.75",
+    "",
+    "Red: wave 1 uses 7.0 for 1 missing mark.",
+  ]
+}
+
+test "a disqualified surfer's wave with two marks is flagged too" {
+  file = "judges 3\nadvance 1\npenalty halve\nsurfer A\nwave A 7 - 0\n"
+  expect lines_for(file + "interference A\n".repeat(2)).last()
+    == "A: wave 1 uses 3.5 for 1 missing mark, the average of only two judges."
+}
+
 // The fixed cases above check how the columns line up.
 test "every word and number that's printed matches the model" (event: Event) {
+  printed = lines_for(event.lines().join("\n")).map(line => line.words().list().join(" "))
+  expect printed == event.printed()
+}
+
+// Few generated heats have three judges, the only panel on which two marks are enough.
+test "every word and number matches the model on a panel of three" (any_panel: Event) {
+  event = Event { ..any_panel, judges: 3 }
   printed = lines_for(event.lines().join("\n")).map(line => line.words().list().join(" "))
   expect printed == event.printed()
 }

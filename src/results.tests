@@ -30,8 +30,11 @@ test "a heat's results match the model" (event: Event) {
 fn advances_after(event: Event, jersey: Str, tenths: Int) -> Bool {
   kept = event.judges - 2
   marks = List.filled_by(kept, judge => (tenths + judge) / kept)
-  wave = "wave {jersey} 0 10 {marks.map(mark => "{mark / 10}.{mark % 10}").join(" ")}"
-  rows = tabulate(heat_file.parse((event.lines() + [wave]).join("\n")))
+  advances_with(event, jersey, "0 10 {marks.map(mark => "{mark / 10}.{mark % 10}").join(" ")}")
+}
+
+fn advances_with(event: Event, jersey: Str, marks: Str) -> Bool {
+  rows = tabulate(heat_file.parse((event.lines() + ["wave {jersey} {marks}"]).join("\n")))
   rows.any(row => row.surfer.jersey == jersey and row.standing.status is :advancing)
 }
 
@@ -49,5 +52,25 @@ test "adding the needed wave to the file advances a surfer, and a tenth less doe
     } else {
       expect not advances_after(event, row.surfer.jersey, 100 * kept)
     }
+  }
+}
+
+// Whether the surfer advances after one more wave, whose only two marks add up to `tenths`.
+fn advances_after_two_marks(event: Event, jersey: Str, tenths: Int) -> Bool {
+  higher = min(tenths, 100)
+  advances_with(event, jersey, "{model.written(higher)} - {model.written(tenths - higher)}")
+}
+
+test "the needed score is as true for a wave that only two judges mark" (any_panel: Event) {
+  event = Event { ..any_panel, judges: 3 }
+  for row in tabulate(heat_file.parse(event.lines().join("\n"))) {
+    if row.standing.status is :advancing { continue }
+    expect advances_after_two_marks(event, row.surfer.jersey, 200) == (row.needed is not none)
+    needed = row.needed else continue
+
+    // The lowest sum of two marks whose average rounds up to the needed score.
+    tenths = 2 * (needed.units / 10) - 1
+    expect advances_after_two_marks(event, row.surfer.jersey, tenths)
+    expect not advances_after_two_marks(event, row.surfer.jersey, tenths - 1)
   }
 }
