@@ -110,7 +110,7 @@ pub proof fn the_next_run_keeps_the_promise(
   old_row: Row,
   new_row: Row,
 ) {
-  require 3 <= given.size <= before.rules.judges
+  require 2 <= given.size <= before.rules.judges
   require wave.score == wave_score(with_stand_ins(given, before.rules.judges))
   require adds_wave(before, after, at, wave)
   require is_row_of(old_row, before, at), is_row_of(new_row, after, at)

@@ -125,7 +125,7 @@ spec fn share_out(tenths: Int, count: Int) -> List<Mark> {
 }
 
 // Whatever one judge gives, the score stays within the range of the other judges' marks. That holds
-// for a full panel, and for one with any number of marks missing.
+// for a full panel, and for any wave that still has three marks.
 pub proof fn no_judge_decides_alone(
   given: [Mark],
   judges: PanelSize,
@@ -140,6 +140,14 @@ pub proof fn no_judge_decides_alone(
   kept_marks_are_the_others(given, rogue, low, high)
   prove low <= stand_in_mark(given) <= high
   kept_marks_are_the_others(with_stand_ins(given, judges), rogue, low, high)
+}
+
+// A wave with only two marks is the exception, since either judge can sway it. It scores its
+// stand-in, and never goes outside the two marks.
+pub proof fn two_marks_score_between_them(first: Mark, second: Mark) {
+  spec score = wave_score(with_stand_ins([first, second], 3))
+  claim score.units == 10 * stand_in_mark([first, second]).units
+  claim 10 * min(first.units, second.units) <= score.units <= 10 * max(first.units, second.units)
 }
 
 // The marks that are kept average within any range that holds all the marks but one.
