@@ -82,6 +82,10 @@ Proved, for any marks and any number of judges, surfers and waves:
   One interference brings the penalty, and a second disqualifies.
 - If a wave has three marks or more, no one judge can take its score outside the range of the other
   judges' marks, even when some are missing.
+- A wave with fewer is accepted only if it has two marks of three. It scores its stand-in, which lies
+  between them.
+- The report has a note for each wave with a missing mark, which gives the jersey, the wave and the
+  stand-in. It ends "the average of only two judges" just when the wave had two marks.
 - A higher total always ranks higher, and the countback decides only between equal totals. A
   disqualified surfer ranks below everyone who isn't.
 - Each surfer has one row, worked out from their own waves and interferences against everyone else's.
@@ -94,24 +98,25 @@ Proved, for any marks and any number of judges, surfers and waves:
 - The text of a row's total, best wave and second wave reads back as the very numbers that were
   ranked, and its status has the needed score that was found. A wave that wasn't ridden shows `-`, as
   do all of a disqualified surfer's numbers.
-- If a surfer who isn't advancing gets one more wave, with any marks, and nothing else changes, their
-  new row says "advancing" just when that wave reached the needed score. There's no needed score just
-  when a perfect 10 wouldn't do.
+- If a surfer who isn't advancing gets one more wave, with any marks, even just two, and nothing else
+  changes, their new row says "advancing" just when that wave reached the needed score. There's no
+  needed score just when a perfect 10 wouldn't do.
 - Some set of marks gives exactly the needed score, on any panel of up to 2^48 judges.
-- A wave's marks are accepted just when each judge has a mark or a `-`, and enough have marks. The
-  stand-in that's recorded for the wave's note is the one that went into its score.
+- A wave's marks are accepted just when each judge has a mark or a `-`, and more than half have marks.
+  The stand-in that's recorded for the wave's note is the one that went into its score.
 - If the reader finds a mistake, the command prints no results and exits with 1. If it gets past its
   options and exits with 0, the reader was given the whole input, and the whole report was printed.
 
 The proofs are about calls that return, so they don't rule out a crash. They stop at the reader on one
-side, and at the text of each row's cells on the other. These are only tested:
+side, and at the text of each row's cells and of those notes on the other. These are only tested:
 
 - **Reading the file:** splitting it into lines and words, reading each number, giving each wave and
   interference to the right surfer, and finding every other mistake and its line. Generated heats get
   a wrong or repeated line, or invisible characters, and damaged files mustn't cause a crash.
 - **That a good file gets its results,** with exit code 0, and the codes for other failures.
 - **The rest of the report:** putting the rows into a table, the heading, the names, the words "tied
-  at the cut" and "disqualified", the list of waves, the notes, and the order of tied surfers.
+  at the cut" and "disqualified", the list of waves, the other notes, the count of missing marks in a
+  note, and the order of the notes and of tied surfers.
 - **The two together.** For generated heats, every word and number that's printed is compared with a
   separate slow model. They have up to 5 surfers and 13 judges, with uneven and missing marks, and
   interferences anywhere among the waves. Titles and the alignment of columns have only fixed cases.

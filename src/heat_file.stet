@@ -152,6 +152,11 @@ fn parse_wave(words: [Str], judges: PanelSize) -> Wave {
     }
   }
 
+  // Fewer than three marks do only on a panel of three, and then the wave records that it had two.
+  claim if succeeds and given.size < 3 {
+    judges == 3 and given.size == 2 and result.stand_in is some(used) and used.count == 1
+  }
+
   var marks = List<Mark>()
   for at, word in words {
     invariant marks == words[..at].filter_map(each => parse_mark(each))

@@ -2,11 +2,14 @@
 // nothing.
 import unicode
 import ./cards { Penalty }
-import ./heat { Heat, StandIn }
+import ./heat { Heat, StandIn, Surfer }
 import ./results { Row, tabulate }
 import ./scoring { PanelSize, Points }
 
 pub fn report(heat: Heat) -> Text {
+  // Every wave with a missing mark gets its note, whoever rode it and wherever they placed.
+  claim every surfer in heat.surfers { has_stand_in_notes(result, surfer, heat.rules.judges) }
+
   rows = tabulate(heat)
   sections: List<Text> = [
     heading(heat),
@@ -15,6 +18,14 @@ pub fn report(heat: Heat) -> Text {
     notes(rows, heat.rules.judges),
   ]
   sections.filter(section => not section.is_empty()).join("\n")
+}
+
+spec fn has_stand_in_notes(text: Str, surfer: Surfer, judges: PanelSize) -> Bool {
+  every index, wave in surfer.waves {
+    if wave.stand_in is some(stand_in) {
+      text.contains(stand_in_note(surfer.jersey, index, stand_in, judges))
+    }
+  }
 }
 
 table effect(penalty: Penalty) -> Str {
@@ -106,8 +117,12 @@ fn waves_line(row: Row) -> List<Text> {
 
 // Explains whatever a reader couldn't work out from the two tables.
 fn notes(rows: [Row], judges: PanelSize) -> Text {
+  claim every row in rows { has_stand_in_notes(result, row.surfer, judges) }
+
   var text = ""
   for at, row in rows {
+    invariant every done in rows[..at] { has_stand_in_notes(text, done.surfer, judges) }
+
     if countback_note(row, rows[..at]) is some(note) { text.add("{note}\n") }
     if interference_note(row) is some(note) { text.add("{note}\n") }
     for index, wave in row.surfer.waves {
@@ -120,6 +135,9 @@ fn notes(rows: [Row], judges: PanelSize) -> Text {
 }
 
 fn stand_in_note(jersey: Str, index: Size, stand_in: StandIn, judges: PanelSize) -> Text {
+  claim result.starts_with("{jersey}: wave {index + 1} uses {stand_in.mark} for ")
+  claim result.ends_with(", the average of only two judges.") == (judges - stand_in.count == 2)
+
   missing = stand_in.count.with_noun("missing mark")
   warning = if judges - stand_in.count == 2 { ", the average of only two judges" } else { "" }
   "{jersey}: wave {index + 1} uses {stand_in.mark} for {missing}{warning}."
