@@ -154,8 +154,8 @@ pub proof fn winners_place_higher(winner: Card, loser: Card, cards: [Card]) {
   prove every other in cards {
     if is_ahead(other, winner) { is_ahead(other, loser) }
   } by {
-    never_both_ahead(winner, loser)
-    ranking_is_consistent(other, loser, winner)
+    never_both_ahead(winner, loser)              // So the loser isn't ahead of the winner.
+    ranking_is_consistent(other, loser, winner)  // That leaves `other` ahead of the loser.
   }
 }
 
@@ -241,6 +241,6 @@ pub proof fn a_penalty_never_helps(clean: Card, punished: Card, rivals: [Card], 
   prove every rival in rivals {
     if is_ahead(rival, clean) { is_ahead(rival, punished) }
   } by {
-    ranking_is_consistent(rival, punished, clean)
+    ranking_is_consistent(rival, punished, clean)  // Or the punished card would beat the clean one.
   }
 }

@@ -17,7 +17,12 @@ pub fn report(heat: Heat) -> Text {
     waves(rows),
     notes(rows, heat.rules.judges),
   ]
-  sections.filter(section => not section.is_empty()).join("\n")
+
+  // Every surfer has a row, so their notes are in the last section, which ends the report.
+  prove every surfer in heat.surfers { has_stand_in_notes(sections[3], surfer, heat.rules.judges) }
+  text = sections.filter(section => not section.is_empty()).join("\n")
+  prove text.ends_with(sections[3])
+  text
 }
 
 spec fn has_stand_in_notes(text: Str, surfer: Surfer, judges: PanelSize) -> Bool {
@@ -121,8 +126,6 @@ fn notes(rows: [Row], judges: PanelSize) -> Text {
 
   var text = ""
   for at, row in rows {
-    invariant every done in rows[..at] { has_stand_in_notes(text, done.surfer, judges) }
-
     if countback_note(row, rows[..at]) is some(note) { text.add("{note}\n") }
     if interference_note(row) is some(note) { text.add("{note}\n") }
     for index, wave in row.surfer.waves {

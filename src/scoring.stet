@@ -103,7 +103,7 @@ pub proof fn every_possible_score_is_a_wave(score: Score, judges: PanelSize) {
 
   marks = marks_giving(score, judges)
   tenths = (score.units * (judges - 2) + 5) / 10
-  prove marks.sum(mark => mark.units) == tenths + 100
+  prove marks.sum(mark => mark.units) == tenths + 100  // The two dropped marks add up to 10.
   prove is_rounded(score.units, 10 * tenths, judges - 2)
 }
 
@@ -138,7 +138,7 @@ pub proof fn no_judge_decides_alone(
   claim 10 * low.units <= wave_score(with_stand_ins(given, judges)).units <= 10 * high.units
 
   kept_marks_are_the_others(given, rogue, low, high)
-  prove low <= stand_in_mark(given) <= high
+  prove low <= stand_in_mark(given) <= high  // So the stand-ins count among the others.
   kept_marks_are_the_others(with_stand_ins(given, judges), rogue, low, high)
 }
 
