@@ -12,10 +12,14 @@ None.
 3. I'm ranked on the very numbers that I'm shown: by total, then by best wave, then by each next
    best. If nothing separates two of us, we're shown as tied.
 4. No more of us are told that we're advancing than there are places.
-5. If I get the score that I'm told I need, or more, I advance. If I get less, I don't. That
-   holds however many judges marked the wave.
+5. If I get the score that the standings say I need, or more, I advance. If I get less, I don't.
+   That holds however many judges marked the wave.
 6. I'm told that no wave is enough only when even a perfect 10 wouldn't do it.
 7. A mistake in the file is pointed out, and never turns into a result.
+8. If my next waves are what the announcer says I need for a place, or better, I get that place, and
+   no lower figure that the panel can give would be sure to.
+9. I'm told that no two waves are enough only when even two perfect 10s wouldn't do it.
+10. The announcer's lines never disagree with the standings above them.
 
 ## Other rules
 - A wave is accepted whenever more than half of the judges marked it. Otherwise the complaint says
@@ -44,4 +48,9 @@ None.
 - A disqualified surfer is listed last with no place, and doesn't advance even into an empty place.
   Anyone else may advance without riding a wave, if there's room.
 - Tied surfers are listed in the file's order, and the next place is skipped, as in 1, 2, 2, 4.
-- There's no limit on waves, so one more is always taken to be allowed.
+- There's no limit on waves, so two more are always taken to be allowed.
+- The announcer's total is the best two of all of a surfer's waves, old and new. So when a new wave
+  and an old one could match a rival's total and lose the countback, matching it isn't sure.
+- A surfer who is already advancing has no `(to advance)` line, so nobody has one if there's room for
+  everyone.
+- A surfer with no rival left in the heat is in the lead, even without a wave.
