@@ -1,7 +1,9 @@
-// What a surfer needs on one more wave, if nobody else's score changes.
+// What a surfer needs on one or two more waves, if nobody else's score changes.
 import ./cards { Card }
 import ./ranking { Places, advances }
-import ./scoring { Mark, PanelSize, Points, Score, is_possible, marks_giving, wave_score }
+import ./scoring {
+  Mark, PanelSize, Points, Score, is_possible, marks_giving, possible_scores, wave_score,
+}
 
 // The lowest score that the judges can give which would advance this surfer, or none if there's no
 // such score. It tries each one against the real ranking, so it has no arithmetic of its own for
@@ -73,4 +75,23 @@ pub proof fn the_needed_score_is_the_truth(
   if needed_score(card, rivals, places, marks.size) is some(needed) and score >= needed {
     ranking.better_waves_never_hurt(card.with_wave(score), card.with_wave(needed), rivals, places)
   }
+}
+
+// What it would take for a surfer to get a place.
+pub type Need = one_wave(Score) | two_waves(Score) | out_of_reach
+
+// A surfer has a place when they would advance if that many went through.
+pub fn need_for(card: Card, rivals: [Card], place: Places, judges: PanelSize) -> Need {
+  if needed_score(card, rivals, place, judges) is some(score) { return :one_wave(score) }
+  score = needed_twice(card, rivals, place, judges) else return :out_of_reach
+  :two_waves(score)
+}
+
+// The lowest score that the judges can give which would get the place if two more waves scored it.
+fn needed_twice(card: Card, rivals: [Card], place: Places, judges: PanelSize) -> Score? {
+  for score in possible_scores(judges) {
+    if advances(card.with_wave(score).with_wave(score), rivals, place) { return score }
+  }
+
+  none
 }

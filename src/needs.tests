@@ -43,3 +43,28 @@ test "a perfect wave may be just enough, or not enough" {
   expect to_pass(clean([6.00]), clean([10.00, 6.00])) is none
   expect to_pass(Card.new([9.00, 9.00], :disqualified), clean([])) is none
 }
+
+// What it takes to pass one rival in up to two waves, with five judges.
+fn to_lead(card: Card, rival: Card) -> Need { need_for(card, [rival], 1, 5) }
+
+test "two waves are asked for only when one isn't enough" {
+  expect to_lead(clean([6.00]), clean([8.00, 8.00])) == :one_wave(10.00)
+  expect to_lead(clean([5.97]), clean([8.00, 8.00])) == :two_waves(8.00)
+}
+
+test "two waves that match the total are enough if an old wave wins the countback" {
+  expect to_lead(clean([2.00]), clean([7.00, 7.00])) == :two_waves(7.00)
+  expect to_lead(clean([2.00]), clean([7.00, 7.00, 2.00])) == :two_waves(7.03)
+}
+
+test "the penalty falls on one of the two new waves" {
+  expect to_lead(Card.new([3.00, 2.00], :penalized(:halve)), clean([8.00, 6.00]))
+    == :two_waves(9.33)
+}
+
+test "two perfect waves may be just enough, or not enough" {
+  perfect = clean([10.00, 10.00])
+  expect to_lead(clean([0.03]), perfect) == :two_waves(10.00)
+  expect to_lead(clean([]), perfect) == :out_of_reach
+  expect to_lead(Card.new([10.00], :penalized(:halve)), clean([8.00, 7.03])) == :out_of_reach
+}

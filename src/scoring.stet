@@ -89,6 +89,17 @@ pub fn is_possible(score: Score, judges: PanelSize) -> Bool {
   average_hundredths(nearest_tenths, kept) == score.units
 }
 
+// All the scores that a panel of this size can give, from lowest to highest.
+pub fn possible_scores(judges: PanelSize) -> List<Score> {
+  var scores = List<Score>()
+  for hundredths in 0..=1000 {
+    score: Score = Points.units(hundredths)
+    if is_possible(score, judges) { scores.push(score) }
+  }
+
+  scores
+}
+
 pub proof fn every_wave_is_possible(marks: [Mark]) {
   require marks.size >= 3
   claim is_possible(wave_score(marks), marks.size)

@@ -73,3 +73,9 @@ test "the possible scores are just those that some marks give" {
     expect is_possible(Points.units(hundredths), judges) == given.has(hundredths)
   }
 }
+
+test "a panel's scores are listed from 0 to 10" {
+  expect possible_scores(5).first_items(4) == [0.00, 0.03, 0.07, 0.10]
+  expect possible_scores(5).last() == 10.00
+  expect [3, 4, 5, 13].map(judges => possible_scores(judges).size) == [101, 201, 301, 1001]
+}
