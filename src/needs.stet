@@ -78,13 +78,13 @@ pub proof fn the_needed_score_is_the_truth(
 }
 
 // What it would take for a surfer to get a place.
-pub type Need = one_wave(Score) | two_waves(Score) | out_of_reach
+pub type Need = one_wave(Score) | two_waves(score: Score, total: Points?) | out_of_reach
 
 // A surfer has a place when they would advance if that many went through.
 pub fn need_for(card: Card, rivals: [Card], place: Places, judges: PanelSize) -> Need {
   if needed_score(card, rivals, place, judges) is some(score) { return :one_wave(score) }
   score = needed_twice(card, rivals, place, judges) else return :out_of_reach
-  :two_waves(score)
+  :two_waves(score, sure_total(card, rivals, place, judges))
 }
 
 // The lowest score that the judges can give which would get the place if two more waves scored it.
@@ -94,4 +94,43 @@ fn needed_twice(card: Card, rivals: [Card], place: Places, judges: PanelSize) ->
   }
 
   none
+}
+
+// The lowest total that two more waves can give exactly, such that any two which give that or more
+// get the place. It's none if even the highest total can lose a countback.
+//
+// There can be a million pairs of scores. But a better wave never hurts, so each of the two
+// searches takes every first wave, and finds the one second wave that matters by halving.
+fn sure_total(card: Card, rivals: [Card], place: Places, judges: PanelSize) -> Points? {
+  lowest_total_from(card, total_above_every_miss(card, rivals, place, judges), judges)
+}
+
+// A hundredth more than the highest total that two more waves can give without getting the place.
+fn total_above_every_miss(card: Card, rivals: [Card], place: Places, judges: PanelSize) -> Points {
+  scores = possible_scores(judges)
+  var above: Points = 0
+  for first in scores {
+    after = card.with_wave(first)
+    misses = scores.partition_point(second => not advances(after.with_wave(second), rivals, place))
+    if misses > 0 {
+      above = max(above, after.with_wave(scores[misses - 1]).total() + 0.01)
+    }
+  }
+
+  above
+}
+
+// The lowest total of at least `floor` that two more waves can give.
+fn lowest_total_from(card: Card, floor: Points, judges: PanelSize) -> Points? {
+  scores = possible_scores(judges)
+  var lowest: Points? = none
+  for first in scores {
+    after = card.with_wave(first)
+    too_low = scores.partition_point(second => after.with_wave(second).total() < floor)
+    if too_low == scores.size { continue }
+    total = after.with_wave(scores[too_low]).total()
+    lowest = min(lowest else total, total)
+  }
+
+  lowest
 }
