@@ -80,7 +80,8 @@ pub proof fn the_needed_score_is_the_truth(
 // What it would take for a surfer to get a place.
 pub type Need = one_wave(Score) | two_waves(score: Score, total: Points?) | out_of_reach
 
-// A surfer has a place when they would advance if that many went through.
+// The first of those that would get this surfer the place, which is to say that they would advance
+// if that many went through.
 pub fn need_for(card: Card, rivals: [Card], place: Places, judges: PanelSize) -> Need {
   if needed_score(card, rivals, place, judges) is some(score) { return :one_wave(score) }
   score = needed_twice(card, rivals, place, judges) else return :out_of_reach

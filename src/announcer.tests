@@ -1,0 +1,153 @@
+import ./heat_file
+
+// The lines below the section's title.
+fn announced(file: Str) -> List<Text> {
+  announcement(heat_file.parse(file)).lines()[1..].map(line => "{line}")
+}
+
+test "a surfer who is advancing is told what would take the lead" {
+  file = """
+    judges 5
+    advance 2
+    penalty halve
+    surfer Red
+    surfer Blue
+    surfer White
+    wave Red 9 9 9 9 9
+    wave Red 6 6 6 6 6
+    wave Blue 7 7 7 7 7
+    wave Blue 7 7 7 7 7
+    wave White 2 2 2 2 2
+    """
+  expect announced(file) == [
+    "Red: in the lead.",
+    "Blue: for 1st, needs 8.03.",
+    "White: for 2nd (to advance), needs two waves of 7.00, or any two that bring the total to 14.00.",
+    "White: for 1st, needs two waves of 7.53, or any two that bring the total to 15.03.",
+  ]
+}
+
+test "a penalty applies to the new waves, and a disqualified surfer is in nobody's way" {
+  file = """
+    judges 5
+    advance 1
+    penalty halve
+    surfer Red
+    surfer Blue
+    surfer White
+    wave Red 8 8 8 8 8
+    wave Red 6 6 6 6 6
+    wave Blue 3 3 3 3 3
+    wave Blue 2 2 2 2 2
+    interference Blue
+    wave White 9 9 9 9 9
+    wave White 9 9 9 9 9
+    interference White
+    interference White
+    """
+  expect announced(file) == [
+    "Red: in the lead.",
+    "Blue: for 1st (to advance), needs two waves of 9.33, or any two that bring the total to 14.00.",
+    "White: disqualified.",
+  ]
+}
+
+test "the line ends after the score when only a countback can get the place" {
+  file = """
+    judges 3
+    advance 2
+    penalty remove
+    surfer Red
+    surfer Blue
+    surfer White
+    wave Red 8 8 8
+    wave Red 7 7 7
+    wave Blue 10 10 10
+    wave Blue 9 9 9
+    wave Blue 8 8 8
+    interference Blue
+    wave White 10 10 10
+    interference White
+    """
+  expect announced(file) == [
+    "Red: in the lead.",
+    "Blue: for 1st, no two waves are enough.",
+    "White: for 2nd (to advance), needs two waves of 8.10.",
+    "White: for 1st, no two waves are enough.",
+  ]
+}
+
+test "three who are tied for the lead have 3rd, but not 2nd or 1st" {
+  file = """
+    judges 5
+    advance 2
+    penalty halve
+    surfer Red
+    surfer Blue
+    surfer White
+    wave Red 7 7 7 7 7
+    wave Red 5 5 5 5 5
+    wave Blue 5 5 5 5 5
+    wave Blue 7 7 7 7 7
+    wave White 7 7 7 7 7
+    wave White 5 5 5 5 5
+    """
+  expect announced(file) == [
+    "Red: for 2nd (to advance), needs 0.03.",
+    "Red: for 1st, needs 0.03.",
+    "Blue: for 2nd (to advance), needs 0.03.",
+    "Blue: for 1st, needs 0.03.",
+    "White: for 2nd (to advance), needs 0.03.",
+    "White: for 1st, needs 0.03.",
+  ]
+}
+
+test "nobody needs a place to advance when there's room for everyone" {
+  file = """
+    judges 4
+    advance 3
+    penalty halve
+    surfer Red
+    surfer Blue
+    surfer White
+    wave Red 9 9 9.1 9.5
+    wave Red 8.5 8.5 8.5 8.5
+    wave Blue 10 10 10 10
+    wave Blue 10 10 10 10
+    """
+  expect announced(file) == [
+    "Blue: in the lead.",
+    "Red: for 1st, needs two waves of 10.00, or any two that bring the total to 20.00.",
+    "White: for 2nd, needs two waves of 8.80, or any two that bring the total to 17.60.",
+    "White: for 1st, no two waves are enough.",
+  ]
+}
+
+test "the total goes up to the next that two of the panel's scores can give" {
+  file = """
+    judges 5
+    advance 1
+    penalty halve
+    surfer Red
+    surfer Blue
+    wave Red 8 8 8 8.1 9
+    wave Red 7.5 7.5 7.5 7.5 7.5
+    wave Blue 1 1 1 1 1
+    """
+  expect announced(file) == [
+    "Red: in the lead.",
+    "Blue: for 1st (to advance), needs two waves of 7.77, or any two that bring the total to 15.54.",
+  ]
+}
+
+test "a surfer with no rival left is in the lead, even without a wave" {
+  file = "judges 3\nadvance 1\npenalty halve\nsurfer A\n" + "interference A\n".repeat(2)
+  expect announced(file) == ["A: disqualified."]
+  expect announced(file + "surfer B") == ["B: in the lead.", "A: disqualified."]
+}
+
+test "places are English ordinals" {
+  places: List<Places> = [1, 2, 3, 4, 10, 11, 12, 13, 14, 20, 21, 22, 23, 101, 111, 112, 113, 121]
+  expect places.map(ordinal).join(" ")
+    == "1st 2nd 3rd 4th 10th 11th 12th 13th 14th 20th 21st 22nd 23rd 101st 111th 112th 113th 121st"
+}
