@@ -1,4 +1,5 @@
 import ./heat_file
+import ./model { Event }
 
 // The lines below the section's title.
 fn announced(file: Str) -> List<Text> {
@@ -150,4 +151,21 @@ test "places are English ordinals" {
   places: List<Places> = [1, 2, 3, 4, 10, 11, 12, 13, 14, 20, 21, 22, 23, 101, 111, 112, 113, 121]
   expect places.map(ordinal).join(" ")
     == "1st 2nd 3rd 4th 10th 11th 12th 13th 14th 20th 21st 22nd 23rd 101st 111th 112th 113th 121st"
+}
+
+fn expect_the_models_lines(event: Event) {
+  text = announcement(heat_file.parse(event.lines().join("\n")))
+  expect text == event.announced().join("\n") + "\n"
+}
+
+test "every line matches the model" (event: Event) {
+  set_time_limit(120s)
+  expect_the_models_lines(event)
+}
+
+type SmallPanel = Int where 3 <= it <= 5
+
+// A small panel has gaps between its scores, and the model can try far more heats with one.
+test "every line matches the model on a small panel" (any_panel: Event, judges: SmallPanel) {
+  expect_the_models_lines(Event { ..any_panel, judges })
 }

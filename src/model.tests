@@ -243,3 +243,74 @@ fn Event.notes(self, outcome: Outcome, outcomes: [Outcome]) -> List<Text> {
 
   notes.map(note => "{jersey(outcome.at)}: {note}.")
 }
+
+// Where a surfer would stand after some more waves: their total, and the best place that they have.
+data Prospect { total: Int, place: Int }
+
+fn Event.prospect(self, keys: [List<Int>], at: Int, scores: [Int]) -> Prospect {
+  key = @key(at, scores)
+  var place = 1
+  for other, rival in keys { place += Int(other != at and rival >= key) }
+  Prospect { total: key[0], place }
+}
+
+// For each total that two more waves can give, the worst place that they could leave the surfer in.
+fn Event.worst_places(self, keys: [List<Int>], at: Int, panel: [Int]) -> Map<Int, Int> {
+  ridden = @waves(at).map(score)
+  var worst = Map<Int, Int>()
+  for index, first in panel {
+    for second in panel[index..] {
+      after = @prospect(keys, at, ridden + [first, second])
+      worst[after.total] = max(worst.get(after.total) else 0, after.place)
+    }
+  }
+
+  worst
+}
+
+// What the surfer at `at` is told, without their jersey.
+fn Event.calls(self, keys: [List<Int>], at: Int) -> List<Text> {
+  if keys[at] == [-1] { return ["disqualified"] }
+  ridden = @waves(at).map(score)
+  now = @prospect(keys, at, ridden).place
+  if now == 1 { return ["in the lead"] }
+
+  kept = @judges - 2
+  panel = List.filled_by(100 * kept + 1, tenths => divide(10 * tenths, kept))
+  var calls = List<Text>(), worst = Map<Int, Int>()
+  for place in reverse 1..now {
+    goal = ["1st", "2nd", "3rd", "4th"][place - 1]
+    start = if place == @advance { "for {goal} (to advance)" } else { "for {goal}" }
+    if panel.first_where(x => @prospect(keys, at, ridden + [x]).place <= place) is some(once) {
+      calls.push("{start}, needs {points(once)}")
+      continue
+    }
+
+    twice = panel.first_where(x => @prospect(keys, at, ridden + [x, x]).place <= place) else {
+      calls.push("{start}, no two waves are enough")
+      continue
+    }
+
+    if worst.is_empty() { worst = @worst_places(keys, at, panel) }
+    var ending = ""
+    for _, total in reverse worst.keys().sorted() {
+      if worst.get(total) is some(after) and after > place { break }
+      ending = ", or any two that bring the total to {points(total)}"
+    }
+
+    calls.push("{start}, needs two waves of {points(twice)}{ending}")
+  }
+
+  calls
+}
+
+// The announcer's section. It tries every pair of scores, so it's slow on a large panel.
+pub fn Event.announced(self) -> List<Text> {
+  keys = List.filled_by(@entries.size, at => @key(at, @waves(at).map(score)))
+  var lines: List<Text> = ["What each surfer needs"]
+  for outcome in @outcomes() {
+    for call in @calls(keys, outcome.at) { lines.push("{jersey(outcome.at)}: {call}.") }
+  }
+
+  lines
+}
