@@ -28,6 +28,34 @@ countbacks, and shows the lowest score that would advance each trailing surfer.
 It exits with 1 for a mistake in the file, and says which line. It exits with 2 for a wrong option or
 a file that it can't read, and with 3 if it can't write the results, or 141 if a pipe was closed.
 
+## For the announcer
+
+With `--announce`, before or after the file, the report is followed by what each surfer needs for
+every place that they don't have, if nobody else scores.
+
+    What each surfer needs
+    Red: in the lead.
+    Blue: for 1st, needs 6.03.
+    White: for 2nd (to advance), needs 8.47.
+    White: for 1st, needs 8.47.
+    Green: for 3rd, needs 8.50.
+    Green: for 2nd (to advance), needs two waves of 6.27, or any two that bring the total to 12.53.
+    Green: for 1st, needs two waves of 6.27, or any two that bring the total to 12.53.
+
+Surfers come in the order of the standings, and their places from the nearest up to 1st. A surfer
+*has* a place when they would be advancing if that many went through, so three who are tied for the
+lead have 3rd, but not 2nd or 1st. A disqualified surfer gets only `disqualified`, and is in nobody's
+way. Penalties and countbacks apply to the new waves too. A line gives the first of these that applies:
+
+1. **`needs 8.47`** is the lowest score that this panel can give which would get the place in one wave.
+2. **`needs two waves of 6.27`** is the lowest that would get it if both of the next two scored that.
+3. **`no two waves are enough`**, even two 10s.
+
+The total in the second form is as the standings would show it, after any penalty. It's the lowest
+*sure* one: some two scores from this panel give exactly that, and every two that give that or more get
+the place. Against 9.00 and 6.00, a 10 and a 5 would win the countback, but two 7.50s wouldn't, so five
+judges make it 15.03. If no total is sure, the line ends after the score.
+
 ## The heat file
 
 Add a line as each wave is judged, and run the command again.

@@ -1,9 +1,10 @@
-// heatscore [FILE]
+// heatscore [--announce] [FILE]
 //
 // Reads a heat file, or standard input if there's none, and prints the results.
 import cli
 import io
 import system
+import ./announcer { announcement }
 import ./heat_file
 import ./report { report }
 
@@ -17,7 +18,10 @@ import ./report { report }
 //   surfer Red Ana Souza       a jersey, and a name if you like
 //   wave Red 7 7.5 - 8 7.5     a mark from each judge, or - if it's missing
 //   interference Red           a second one disqualifies
-data Options { file: cli.FileOrDash? }
+data Options {
+  file: cli.FileOrDash?,
+  announce: Bool,  // after the report, list what each surfer needs for every place
+}
 
 Options is cli.Cli { file as "FILE" }
 
@@ -29,8 +33,17 @@ fn main() -> u8 {
   // Results are printed only if the reader finds no mistake, and success means that they all were.
   claim if heat_file.parse failed _ { result == 1 and io.printed() == "".bytes }
   claim before io.with_stdout(_) { heat_file.parse returned _ }
-  claim if heat_file.parse called and result == 0 {
-    any heat_file.parse(_) returned heat { io.printed() == report(heat).bytes }
+  claim if result == 0 {
+    not (heat_file.parse called) or any cli.read<Options>(_) returned asked {
+      any heat_file.parse(_) returned heat {
+        io.printed()
+          == if asked.announce {
+            report(heat).bytes + "\n".bytes + announcement(heat).bytes
+          } else {
+            report(heat).bytes
+          }
+      }
+    }
   }
 
   options = cli.read<Options>("heatscore") catch e { return cli.report(e) }
@@ -42,7 +55,9 @@ fn main() -> u8 {
     return io.report(1, "heatscore: {system.unquoted_line(mistake.message())}")
   }
 
-  io.with_stdout(print => print(report(heat))) catch e {
+  var output = report(heat)
+  if options.announce { output.add("\n{announcement(heat)}") }
+  io.with_stdout(print => print(output)) catch e {
     return io.report(3, "heatscore: the output is incomplete: {e}")
   }
 

@@ -17,6 +17,36 @@ test "the example, from a file and from standard input" with scenarios {
   })
 }
 
+test "--announce adds a last section, wherever the option and the file come" with scenarios {
+  section = """
+    What each surfer needs
+    Red: in the lead.
+    Blue: for 1st, needs 6.03.
+    White: for 2nd (to advance), needs 8.47.
+    White: for 1st, needs 8.47.
+    Green: for 3rd, needs 8.50.
+    Green: for 2nd (to advance), needs two waves of 6.27, or any two that bring the total to 12.53.
+    Green: for 1st, needs two waves of 6.27, or any two that bring the total to 12.53.
+    """
+  expected = CommandResult { stdout: "{example_results.utf8_lossy()}\n{section}\n" }
+  with_tool(() => {
+    expect run_command("--announce in") == expected
+    expect run_command("in --announce") == expected
+    expect run_command("--announce", input: example.utf8_lossy()) == expected
+    expect run_command("--announce -", input: example.utf8_lossy()) == expected
+  })
+}
+
+test "nothing is announced from a file with a mistake" with scenarios {
+  input = "judges 3\nadvance 1\npenalty halve\nsurfer Red\nsurfer Blue\nwave Red 7 7 7\nwave Blue 7 7 11\n"
+  with_tool(() => {
+    expect run_command("--announce", input: input) == CommandResult {
+      exit_code: 1,
+      stderr: "heatscore: line 7: `11` isn't a mark: write 0 to 10 in tenths, or - for a missing one\n",
+    }
+  })
+}
+
 test "a mistake gives its line, and no results" with scenarios {
   with_tool(() => {
     expect run_command("", input: "{example.utf8_lossy()}wave Red 7 7 7 7\n") == CommandResult {
@@ -47,6 +77,7 @@ test "a missing file, a wrong option and help" with scenarios {
       == CommandResult { exit_code: 2, stderr: "heatscore: \"x\": no such file or folder\n" }
     expect run_command("--wrong").exit_code == 2
     expect run_command("--help").stdout.contains("penalty halve")
+    expect run_command("--help").stdout.contains("--announce")
   })
 }
 
@@ -63,4 +94,5 @@ test "a damaged file gives results or a complaint, and never a panic" (
   }
 
   expect report(heat).contains("Status")
+  expect announcement(heat).lines().size > heat.surfers.size
 }

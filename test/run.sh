@@ -38,3 +38,24 @@ fi
 } > large.heat
 "$PROGRAM" large.heat > out
 [ "$(grep -c '^1 (tie) .* tied at the cut, needs 0.03$' out)" = 100 ]
+"$PROGRAM" --announce large.heat > out
+[ "$(grep -c '^[0-9]*: for .*, needs 0.03\.$' out)" = 9900 ]
+
+# The announcer is live, so six surfers with fifteen waves each get a second. Thirteen judges can give
+# every hundredth, and nobody here can gain a place in one wave, so every line takes the longest search.
+{
+  printf 'judges 13\nadvance 2\npenalty halve\n'
+  awk 'BEGIN {
+    split("0.1 5.1 7.6 8.9 9.5 9.8", marks)
+    for (surfer = 1; surfer <= 6; surfer++) {
+      print "surfer", surfer
+      for (wave = 0; wave < 15; wave++) {
+        printf "wave %d", surfer
+        for (judge = 0; judge < 13; judge++) printf " %s", marks[surfer]
+        print ""
+      }
+    }
+  }'
+} > live.heat
+timeout 1 "$PROGRAM" --announce live.heat > out
+[ "$(grep -c 'needs two waves of .*, or any two that bring the total to ' out)" = 15 ]
