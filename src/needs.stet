@@ -100,8 +100,8 @@ fn needed_twice(card: Card, rivals: [Card], place: Places, judges: PanelSize) ->
 // The lowest total that two more waves can give exactly, such that any two which give that or more
 // get the place. It's none if even the highest total can lose a countback.
 //
-// There can be a million pairs of scores. But a better wave never hurts, so each of the two
-// searches takes every first wave, and finds the one second wave that matters by halving.
+// There can be a million pairs of scores. But a better wave never hurts, so as the first wave gets
+// better, the second one that matters can only get lower. Each search walks along that edge.
 fn sure_total(card: Card, rivals: [Card], place: Places, judges: PanelSize) -> Points? {
   lowest_total_from(card, total_above_every_miss(card, rivals, place, judges), judges)
 }
@@ -109,10 +109,13 @@ fn sure_total(card: Card, rivals: [Card], place: Places, judges: PanelSize) -> P
 // A hundredth more than the highest total that two more waves can give without getting the place.
 fn total_above_every_miss(card: Card, rivals: [Card], place: Places, judges: PanelSize) -> Points {
   scores = possible_scores(judges)
-  var above: Points = 0
+  var above: Points = 0, misses = scores.size
   for first in scores {
     after = card.with_wave(first)
-    misses = scores.partition_point(second => not advances(after.with_wave(second), rivals, place))
+    while misses > 0 and advances(after.with_wave(scores[misses - 1]), rivals, place) {
+      misses -= 1
+    }
+
     if misses > 0 {
       above = max(above, after.with_wave(scores[misses - 1]).total() + 0.01)
     }
@@ -124,10 +127,10 @@ fn total_above_every_miss(card: Card, rivals: [Card], place: Places, judges: Pan
 // The lowest total of at least `floor` that two more waves can give.
 fn lowest_total_from(card: Card, floor: Points, judges: PanelSize) -> Points? {
   scores = possible_scores(judges)
-  var lowest: Points? = none
+  var lowest: Points? = none, too_low = scores.size
   for first in scores {
     after = card.with_wave(first)
-    too_low = scores.partition_point(second => after.with_wave(second).total() < floor)
+    while too_low > 0 and after.with_wave(scores[too_low - 1]).total() >= floor { too_low -= 1 }
     if too_low == scores.size { continue }
     total = after.with_wave(scores[too_low]).total()
     lowest = min(lowest else total, total)
