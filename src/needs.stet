@@ -90,6 +90,18 @@ pub fn need_for(card: Card, rivals: [Card], place: Places, judges: PanelSize) ->
 
 // The lowest score that the judges can give which would get the place if two more waves scored it.
 fn needed_twice(card: Card, rivals: [Card], place: Places, judges: PanelSize) -> Score? {
+  claim if result is some(needed) {
+    is_possible(needed, judges)
+      and advances(card.with_wave(needed).with_wave(needed), rivals, place)
+  }
+
+  claim every score: Score {
+    if is_possible(score, judges)
+        and advances(card.with_wave(score).with_wave(score), rivals, place) {
+      result is some(needed) and needed <= score
+    }
+  }
+
   for score in possible_scores(judges) {
     if advances(card.with_wave(score).with_wave(score), rivals, place) { return score }
   }
@@ -97,26 +109,100 @@ fn needed_twice(card: Card, rivals: [Card], place: Places, judges: PanelSize) ->
   none
 }
 
-// The lowest total that two more waves can give exactly, such that any two which give that or more
-// get the place. It's none if even the highest total can lose a countback.
+// Whether some two scores from this panel would bring the card's total to exactly `total`.
+spec fn can_total(total: Points, card: Card, judges: PanelSize) -> Bool {
+  any first in possible_scores(judges), second in possible_scores(judges) {
+    card.with_wave(first).with_wave(second).total() == total
+  }
+}
+
+// Whether every two that bring it to `total` or more would get the place.
+spec fn is_enough(
+  total: Points,
+  card: Card,
+  rivals: [Card],
+  place: Places,
+  judges: PanelSize,
+) -> Bool {
+  every first in possible_scores(judges), second in possible_scores(judges) {
+    if card.with_wave(first).with_wave(second).total() >= total {
+      advances(card.with_wave(first).with_wave(second), rivals, place)
+    }
+  }
+}
+
+spec fn is_sure(
+  total: Points,
+  card: Card,
+  rivals: [Card],
+  place: Places,
+  judges: PanelSize,
+) -> Bool {
+  can_total(total, card, judges) and is_enough(total, card, rivals, place, judges)
+}
+
+// The lowest sure total. It's none if even the highest total can lose a countback.
 //
 // There can be a million pairs of scores. But a better wave never hurts, so as the first wave gets
 // better, the second one that matters can only get lower. Each search walks along that edge.
 fn sure_total(card: Card, rivals: [Card], place: Places, judges: PanelSize) -> Points? {
+  claim if result is some(lowest) { is_sure(lowest, card, rivals, place, judges) }
+  claim every total: Points {
+    if is_sure(total, card, rivals, place, judges) { result is some(lowest) and lowest <= total }
+  }
+
   lowest_total_from(card, total_above_every_miss(card, rivals, place, judges), judges)
 }
 
 // A hundredth more than the highest total that two more waves can give without getting the place.
 fn total_above_every_miss(card: Card, rivals: [Card], place: Places, judges: PanelSize) -> Points {
+  claim is_enough(result, card, rivals, place, judges)
+  claim result == 0 or not is_enough(result - 0.01, card, rivals, place, judges)
+
   scores = possible_scores(judges)
   var above: Points = 0, misses = scores.size
-  for first in scores {
+  for at, first in scores {
+    invariant 0 <= misses <= scores.size
+    invariant every later in at..scores.size, high in misses..scores.size {
+      advances(card.with_wave(scores[later]).with_wave(scores[high]), rivals, place)
+    }
+
+    invariant every earlier in 0..at, second in scores {
+      card.with_wave(scores[earlier]).with_wave(second).total() < above
+        or advances(card.with_wave(scores[earlier]).with_wave(second), rivals, place)
+    }
+
+    invariant above == 0 or not is_enough(above - 0.01, card, rivals, place, judges)
+
     after = card.with_wave(first)
     while misses > 0 and advances(after.with_wave(scores[misses - 1]), rivals, place) {
+      invariant 0 <= misses <= scores.size
+      invariant every later in at..scores.size, high in misses..scores.size {
+        advances(card.with_wave(scores[later]).with_wave(scores[high]), rivals, place)
+      }
+
+      prove every later in at..scores.size {
+        advances(card.with_wave(scores[later]).with_wave(scores[misses - 1]), rivals, place)
+      } by {
+        better_pairs_never_hurt(
+          card,
+          first,
+          scores[misses - 1],
+          scores[later],
+          scores[misses - 1],
+          rivals,
+          place,
+        )
+      }
+
       misses -= 1
     }
 
     if misses > 0 {
+      prove every low in 0..misses {
+        after.with_wave(scores[low]).total() <= after.with_wave(scores[misses - 1]).total()
+      }
+
       above = max(above, after.with_wave(scores[misses - 1]).total() + 0.01)
     }
   }
@@ -126,15 +212,60 @@ fn total_above_every_miss(card: Card, rivals: [Card], place: Places, judges: Pan
 
 // The lowest total of at least `floor` that two more waves can give.
 fn lowest_total_from(card: Card, floor: Points, judges: PanelSize) -> Points? {
+  claim if result is some(found) { found >= floor and can_total(found, card, judges) }
+  claim every total: Points {
+    if total >= floor and can_total(total, card, judges) {
+      result is some(found) and found <= total
+    }
+  }
+
   scores = possible_scores(judges)
   var lowest: Points? = none, too_low = scores.size
-  for first in scores {
+  for at, first in scores {
+    invariant 0 <= too_low <= scores.size
+    invariant every later in at..scores.size, high in too_low..scores.size {
+      card.with_wave(scores[later]).with_wave(scores[high]).total() >= floor
+    }
+
+    invariant if lowest is some(found) { found >= floor and can_total(found, card, judges) }
+    invariant every earlier in 0..at, second in scores {
+      card.with_wave(scores[earlier]).with_wave(second).total() < floor
+        or (lowest is some(found)
+          and found <= card.with_wave(scores[earlier]).with_wave(second).total())
+    }
+
     after = card.with_wave(first)
-    while too_low > 0 and after.with_wave(scores[too_low - 1]).total() >= floor { too_low -= 1 }
+    while too_low > 0 and after.with_wave(scores[too_low - 1]).total() >= floor {
+      invariant 0 <= too_low <= scores.size
+      invariant every later in at..scores.size, high in too_low..scores.size {
+        card.with_wave(scores[later]).with_wave(scores[high]).total() >= floor
+      }
+
+      too_low -= 1
+    }
+
     if too_low == scores.size { continue }
     total = after.with_wave(scores[too_low]).total()
     lowest = min(lowest else total, total)
   }
 
   lowest
+}
+
+proof fn better_pairs_never_hurt(
+  card: Card,
+  first: Score,
+  second: Score,
+  better_first: Score,
+  better_second: Score,
+  rivals: [Card],
+  place: Places,
+) {
+  require better_first >= first, better_second >= second
+
+  spec pair = card.with_wave(first).with_wave(second)
+  spec better = card.with_wave(better_first).with_wave(better_second)
+  claim if advances(pair, rivals, place) { advances(better, rivals, place) }
+
+  ranking.better_waves_never_hurt(better, pair, rivals, place)
 }

@@ -91,6 +91,11 @@ pub fn is_possible(score: Score, judges: PanelSize) -> Bool {
 
 // All the scores that a panel of this size can give, from lowest to highest.
 pub fn possible_scores(judges: PanelSize) -> List<Score> {
+  claim every score: Score { result.has(score) == is_possible(score, judges) }
+  claim every lower in 0..result.size, higher in lower..result.size {
+    result[lower] <= result[higher]
+  }
+
   var scores = List<Score>()
   for hundredths in 0..=1000 {
     score: Score = Points.units(hundredths)
