@@ -83,6 +83,29 @@ pub type Need = one_wave(Score) | two_waves(score: Score, total: Points?) | out_
 // The first of those that would get this surfer the place, which is to say that they would advance
 // if that many went through.
 pub fn need_for(card: Card, rivals: [Card], place: Places, judges: PanelSize) -> Need {
+  claim (result is :one_wave(_)) == advances(card.with_wave(10), rivals, place)
+  claim if card.with_wave(10).with_wave(10) returns perfect {
+    (result is :out_of_reach) == not advances(perfect, rivals, place)
+  } by {
+    // Two perfect waves do at least as well as one, or as any other two.
+    ranking.better_waves_never_hurt(
+      card.with_wave(10).with_wave(10),
+      card.with_wave(10),
+      rivals,
+      place,
+    )
+    if result is :two_waves(score, _) {
+      better_pairs_never_hurt(card, score, score, 10, 10, rivals, place)
+    }
+  }
+
+  claim match result {
+    :one_wave(score) => score == needed_score(card, rivals, place, judges)
+    :two_waves(score, total) => score == needed_twice(card, rivals, place, judges)
+      and total == sure_total(card, rivals, place, judges)
+    :out_of_reach => true
+  }
+
   if needed_score(card, rivals, place, judges) is some(score) { return :one_wave(score) }
   score = needed_twice(card, rivals, place, judges) else return :out_of_reach
   :two_waves(score, sure_total(card, rivals, place, judges))
@@ -250,6 +273,44 @@ fn lowest_total_from(card: Card, floor: Points, judges: PanelSize) -> Points? {
   }
 
   lowest
+}
+
+// Whatever marks the judges give the next two waves, a surfer who gets what they were told they
+// need has the place, and one whose waves all fall short of the score doesn't.
+pub proof fn the_announced_need_is_the_truth(
+  card: Card,
+  rivals: [Card],
+  place: Places,
+  first_marks: [Mark],
+  second_marks: [Mark],
+) {
+  require first_marks.size >= 3, second_marks.size == first_marks.size
+
+  spec first = wave_score(first_marks)
+  spec second = wave_score(second_marks)
+  spec after_one = card.with_wave(first)
+  spec after_two = after_one.with_wave(second)
+  claim match need_for(card, rivals, place, first_marks.size) {
+    :one_wave(needed) => advances(after_one, rivals, place) == (first >= needed)
+    :two_waves(needed, total) => not advances(after_one, rivals, place)
+      and if min(first, second) >= needed { advances(after_two, rivals, place) }
+      and if max(first, second) < needed { not advances(after_two, rivals, place) }
+      and if total is some(sure) and after_two.total() >= sure {
+        advances(after_two, rivals, place)
+      }
+    :out_of_reach =>
+      not advances(after_one, rivals, place) and not advances(after_two, rivals, place)
+  }
+
+  the_needed_score_is_the_truth(card, rivals, place, first_marks)
+  scoring.every_wave_is_possible(first_marks)
+  scoring.every_wave_is_possible(second_marks)
+  higher = max(first, second)
+  better_pairs_never_hurt(card, first, second, higher, higher, rivals, place)
+  if needed_twice(card, rivals, place, first_marks.size) is some(needed)
+      and min(first, second) >= needed {
+    better_pairs_never_hurt(card, needed, needed, first, second, rivals, place)
+  }
 }
 
 proof fn better_pairs_never_hurt(
