@@ -1,25 +1,49 @@
 // Tells the beach announcer what each surfer needs for every place that they don't have.
 import ./cards { Card }
-import ./heat { Heat }
+import ./heat { Heat, Rules }
 import ./needs { Need, need_for }
-import ./ranking { Places, advances, rivals_of }
-import ./results { Row, tabulate }
-import ./scoring { PanelSize }
+import ./ranking { Places, advances, is_ahead, rivals_of }
+import ./results { Row, cards_of, is_row_of, tabulate }
+import ./scoring { PanelSize, Score }
 
 // What one line says about a surfer.
 type Call = disqualified | in_the_lead | chasing(place: Places, need: Need)
 
+const title = "What each surfer needs\n"
+
 // The section that follows the report.
 pub fn announcement(heat: Heat) -> Text {
+  // Each surfer's lines are there, in the order of the standings, and there's nothing else.
+  claim result.bytes == title.bytes + lines_above(tabulate(heat), tabulate(heat).size, heat.rules)
+
   rows = tabulate(heat)
-  var text = "What each surfer needs\n"
+  var text: Text = title
   for at, row in rows {
-    for call in calls(row.card, rivals_in(rows, at), heat.rules.judges) {
+    invariant text.bytes == title.bytes + lines_above(rows, at, heat.rules)
+
+    told = calls(row.card, rivals_in(rows, at), heat.rules.judges)
+    for index, call in told {
+      invariant text.bytes
+        == title.bytes
+          + lines_above(rows, at, heat.rules)
+          + told[..index].flat_map(each => line(row.surfer.jersey, each, heat.rules.places).bytes)
+
       text.add(line(row.surfer.jersey, call, heat.rules.places))
     }
   }
 
   text
+}
+
+// The lines for the surfers in `rows[..end]`.
+spec fn lines_above(rows: [Row], end: Size, rules: Rules) -> [u8] {
+  require end <= rows.size
+
+  if end == 0 { return [] }
+  row = rows[end - 1]
+  lines_above(rows, end - 1, rules)
+    + calls(row.card, rivals_in(rows, end - 1), rules.judges)
+      .flat_map(call => line(row.surfer.jersey, call, rules.places).bytes)
 }
 
 fn rivals_in(rows: [Row], at: Size) -> List<Card> {
@@ -30,11 +54,39 @@ fn rivals_in(rows: [Row], at: Size) -> List<Card> {
 
 // A surfer has a place when they would advance if that many went through.
 fn calls(card: Card, rivals: [Card], judges: PanelSize) -> List<Call> {
+  spec is_chasing = not card.is_disqualified() and not advances(card, rivals, 1)
+  claim if card.is_disqualified() { result == [:disqualified] }
+  claim if advances(card, rivals, 1) { result == [:in_the_lead] }
+
+  // Anyone else has one line for each place that they don't have, from the nearest up to 1st.
+  spec nearest = rivals.count(rival => not is_ahead(card, rival))
+  claim if is_chasing {
+    result.size == nearest
+      and (every place: Places { advances(card, rivals, place) == (place > nearest) })
+      and every at, call in result { call is :chasing(place, _) and place == nearest - at }
+  }
+
+  claim every call in result {
+    if call is :chasing(place, need) {
+      need_for(card, rivals, place, judges) returns _
+        and need == need_for(card, rivals, place, judges)
+    }
+  }
+
   if card.is_disqualified() { return [:disqualified] }
   if advances(card, rivals, 1) { return [:in_the_lead] }
 
   var chased = List<Call>()
   for place in reverse 1..rivals.size + 1 {
+    invariant chased.size == max(nearest + 1 - place, 0)
+    invariant every at, call in chased { call is :chasing(goal, _) and goal == nearest - at }
+    invariant every call in chased {
+      if call is :chasing(goal, need) {
+        need_for(card, rivals, goal, judges) returns _
+          and need == need_for(card, rivals, goal, judges)
+      }
+    }
+
     if not advances(card, rivals, place) {
       chased.push(:chasing(place, need_for(card, rivals, place, judges)))
     }
@@ -73,4 +125,64 @@ table suffix(tens: Int, ones: Int) -> Str {
   _ | 2 => "nd"
   _ | 3 => "rd"
   _ | _ => "th"
+}
+
+spec fn has_line_for(goal: Int, told: [Call]) -> Bool {
+  any call in told { call is :chasing(place, _) and place == goal }
+}
+
+// The other rows hold the same rivals that a surfer's standing was worked out against.
+proof fn the_rivals_are_the_heats(heat: Heat, at: Size, entered: Size) {
+  require at < heat.surfers.size, entered < heat.surfers.size
+  require is_row_of(tabulate(heat)[at], heat, entered)
+  claim is_permutation(rivals_in(tabulate(heat), at), cards_of(heat).without(entered))
+}
+
+// The row at `at` is that of the surfer at `entered` in the file.
+pub proof fn the_lines_agree_with_the_standings(heat: Heat, at: Size, entered: Size) {
+  require at < heat.surfers.size, entered < heat.surfers.size
+  require is_row_of(tabulate(heat)[at], heat, entered)
+
+  spec row = tabulate(heat)[at]
+  spec told = calls(row.card, rivals_in(tabulate(heat), at), heat.rules.judges)
+  spec is_in = row.standing.status is not :disqualified
+  claim told.has(:disqualified) == not is_in
+  claim told.has(:in_the_lead) == (is_in and row.standing.place == 1 and not row.standing.is_tied)
+
+  // Only a surfer who isn't advancing needs the last place that goes through, and they're asked for
+  // the same single wave as in their row.
+  claim (row.standing.status is :tied_for_last_place | :trailing)
+    == has_line_for(heat.rules.places, told)
+  claim every call in told {
+    if call is :chasing(place, need) and place == heat.rules.places {
+      if need is :one_wave(score) { row.needed == score } else { row.needed is none }
+    }
+  }
+
+  // Every place above their own has a line, and their own has one just when they share it.
+  claim if is_in {
+    every goal in 1..=row.standing.place {
+      (goal < row.standing.place or row.standing.is_tied) == has_line_for(goal, told)
+    }
+  }
+
+  the_rivals_are_the_heats(heat, at, entered)
+  rivals = rivals_in(tabulate(heat), at)
+  others = cards_of(heat).without(entered)
+  nearest = rivals.count(rival => not is_ahead(row.card, rival))
+  prove nearest == others.count(rival => not is_ahead(row.card, rival))
+  if not is_in { return }
+
+  // The standing is counted over the same rivals.
+  ranking.only_ties_add_rivals_to_pass(row.card, others, heat.rules.places)
+  prove every goal: Places { has_line_for(goal, told) == (goal <= nearest) } by {
+    if goal <= nearest {
+      prove told[nearest - goal] is :chasing(place, _) and place == goal
+    }
+  }
+
+  if has_line_for(heat.rules.places, told) {
+    prove need_for(row.card, rivals, heat.rules.places, heat.rules.judges) returns _
+    needs.order_of_rivals_is_ignored(row.card, rivals, others, heat.rules.places, heat.rules.judges)
+  }
 }

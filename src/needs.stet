@@ -19,6 +19,8 @@ pub fn needed_score(card: Card, rivals: [Card], places: Places, judges: PanelSiz
     }
   }
 
+  claim if result is some(needed) { card.with_wave(needed) returns _ }
+
   // There's no such score only when even a perfect wave wouldn't do.
   claim (result is none) == not advances(card.with_wave(10), rivals, places)
 
@@ -77,6 +79,21 @@ pub proof fn the_needed_score_is_the_truth(
   }
 }
 
+pub proof fn order_of_rivals_is_ignored(
+  card: Card,
+  a: [Card],
+  b: [Card],
+  places: Places,
+  judges: PanelSize,
+) {
+  require is_permutation(a, b)
+  claim needed_score(card, a, places, judges) == needed_score(card, b, places, judges)
+
+  prove every score: Score {
+    advances(card.with_wave(score), a, places) == advances(card.with_wave(score), b, places)
+  }
+}
+
 // What it would take for a surfer to get a place.
 pub type Need = one_wave(Score) | two_waves(score: Score, total: Points?) | out_of_reach
 
@@ -99,11 +116,12 @@ pub fn need_for(card: Card, rivals: [Card], place: Places, judges: PanelSize) ->
     }
   }
 
-  claim match result {
-    :one_wave(score) => score == needed_score(card, rivals, place, judges)
-    :two_waves(score, total) => score == needed_twice(card, rivals, place, judges)
+  spec single = needed_score(card, rivals, place, judges)
+  claim needed_score(card, rivals, place, judges) returns _
+    and if result is :one_wave(score) { single == score } else { single is none }
+  claim if result is :two_waves(score, total) {
+    score == needed_twice(card, rivals, place, judges)
       and total == sure_total(card, rivals, place, judges)
-    :out_of_reach => true
   }
 
   if needed_score(card, rivals, place, judges) is some(score) { return :one_wave(score) }

@@ -141,6 +141,20 @@ pub proof fn ties_are_level_on_every_wave(a: Card, b: Card) {
   claim (not is_ahead(a, b) and not is_ahead(b, a)) == is_level(a, b)
 }
 
+// The rivals whom a surfer isn't ahead of fill the places above theirs, and go further only in a
+// tie.
+pub proof fn only_ties_add_rivals_to_pass(card: Card, rivals: [Card], places: Places) {
+  require not card.is_disqualified()
+
+  spec now = standing(card, rivals, places)
+  spec in_the_way = rivals.count(rival => not is_ahead(card, rival))
+  claim if now.is_tied { in_the_way >= now.place } else { in_the_way == now.place - 1 }
+
+  prove every rival in rivals { not (is_ahead(card, rival) and is_ahead(rival, card)) } by {
+    never_both_ahead(card, rival)
+  }
+}
+
 // Fewer surfers are ahead of a winner than of the surfer they beat, so sorting by place ranks them.
 pub proof fn winners_place_higher(winner: Card, loser: Card, cards: [Card]) {
   require cards.has(winner)

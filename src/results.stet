@@ -37,6 +37,7 @@ pub fn tabulate(heat: Heat) -> List<Row> {
 
   // Nobody is left out or listed twice, and each row is right for its surfer.
   claim is_permutation(result.map(row => row.surfer), heat.surfers)
+  claim is_permutation(result.map(row => row.card), cards_of(heat))
   claim every row in result {
     any at in 0..heat.surfers.size { is_row_of(row, heat, at) }
   }
@@ -57,6 +58,7 @@ pub fn tabulate(heat: Heat) -> List<Row> {
   prove identical(cards, cards_of(heat))
   prove every at, row in rows { is_row_of(row, heat, at) }
   prove identical(rows.map(row => row.surfer), heat.surfers)
+  prove identical(rows.map(row => row.card), cards)
   proof rows_never_overfill(rows, cards, heat.rules.places)
 
   // Nobody is ahead of themselves, so every place can be counted over the same list of cards.
