@@ -169,3 +169,39 @@ type SmallPanel = Int where 3 <= it <= 5
 test "every line matches the model on a small panel" (any_panel: Event, judges: SmallPanel) {
   expect_the_models_lines(Event { ..any_panel, judges })
 }
+
+// Whether the standings call the surfer advancing once the file has `count` more waves of theirs
+// that each score `score`, if `place` surfers go through.
+fn has_place_after(event: Event, jersey: Str, place: Places, score: Score, count: Size) -> Bool {
+  kept = event.judges - 2
+  tenths = (score.units * kept + 5) / 10
+  marks = List.filled_by(kept, judge => model.written((tenths + judge) / kept)).join(" ")
+  lines = event.lines().filter(line => not line.starts_with("advance"))
+  file = "advance {place}\n{lines.join("\n")}" + "\nwave {jersey} 0 10 {marks}".repeat(count)
+  rows = tabulate(heat_file.parse(file))
+  rows.any(row => row.surfer.jersey == jersey and row.standing.status is :advancing)
+}
+
+test "adding the announced waves to the file gets the place, and the next score down doesn't" (
+  event: Event,
+) {
+  rows = tabulate(heat_file.parse(event.lines().join("\n")))
+  panel = scoring.possible_scores(event.judges)
+  for at, row in rows {
+    for call in calls(row.card, rivals_in(rows, at), event.judges) {
+      :chasing(place, need) = call else continue
+      (score, count) = match need {
+        :one_wave(once) => (once, 1)
+        :two_waves(twice, _) => (twice, 2)
+        :out_of_reach => {
+          expect not has_place_after(event, row.surfer.jersey, place, 10, 2)
+          continue
+        }
+      }
+
+      lower = panel.last_where(each => each < score) else panic("a 0.00 changes nothing")
+      expect has_place_after(event, row.surfer.jersey, place, score, count)
+      expect not has_place_after(event, row.surfer.jersey, place, lower, count)
+    }
+  }
+}
