@@ -323,6 +323,13 @@ pub proof fn the_announced_need_is_the_truth(
   the_needed_score_is_the_truth(card, rivals, place, first_marks)
   scoring.every_wave_is_possible(first_marks)
   scoring.every_wave_is_possible(second_marks)
+  prove possible_scores(first_marks.size).has(first)
+    and possible_scores(first_marks.size).has(second)
+  prove if sure_total(card, rivals, place, first_marks.size) is some(sure)
+      and after_two.total() >= sure {
+    advances(after_two, rivals, place)
+  }
+
   higher = max(first, second)
   better_pairs_never_hurt(card, first, second, higher, higher, rivals, place)
   if needed_twice(card, rivals, place, first_marks.size) is some(needed)
