@@ -79,13 +79,6 @@ fn calls(card: Card, rivals: [Card], judges: PanelSize) -> List<Call> {
   var chased = List<Call>()
   for place in reverse 1..rivals.size + 1 {
     invariant chased.size == max(nearest + 1 - place, 0)
-    invariant every at, call in chased { call is :chasing(goal, _) and goal == nearest - at }
-    invariant every call in chased {
-      if call is :chasing(goal, need) {
-        need_for(card, rivals, goal, judges) returns _
-          and need == need_for(card, rivals, goal, judges)
-      }
-    }
 
     if not advances(card, rivals, place) {
       chased.push(:chasing(place, need_for(card, rivals, place, judges)))

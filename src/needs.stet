@@ -19,6 +19,8 @@ pub fn needed_score(card: Card, rivals: [Card], places: Places, judges: PanelSiz
     }
   }
 
+  // The search made this call, so a proof can rely on the first claim without supposing that it
+  // returns.
   claim if result is some(needed) { card.with_wave(needed) returns _ }
 
   // There's no such score only when even a perfect wave wouldn't do.
@@ -88,17 +90,13 @@ pub proof fn order_of_rivals_is_ignored(
 ) {
   require is_permutation(a, b)
   claim needed_score(card, a, places, judges) == needed_score(card, b, places, judges)
-
-  prove every score: Score {
-    advances(card.with_wave(score), a, places) == advances(card.with_wave(score), b, places)
-  }
 }
 
 // What it would take for a surfer to get a place.
 pub type Need = one_wave(Score) | two_waves(score: Score, total: Points?) | out_of_reach
 
-// The first of those that would get this surfer the place, which is to say that they would advance
-// if that many went through.
+// Asks for as few waves as would do. A surfer gets a place if they would advance with that many
+// going through.
 pub fn need_for(card: Card, rivals: [Card], place: Places, judges: PanelSize) -> Need {
   claim (result is :one_wave(_)) == advances(card.with_wave(10), rivals, place)
   claim if card.with_wave(10).with_wave(10) returns perfect {
@@ -203,17 +201,15 @@ fn total_above_every_miss(card: Card, rivals: [Card], place: Places, judges: Pan
   scores = possible_scores(judges)
   var above: Points = 0, misses = scores.size
   for at, first in scores {
-    invariant 0 <= misses <= scores.size
     invariant every later in at..scores.size, high in misses..scores.size {
       advances(card.with_wave(scores[later]).with_wave(scores[high]), rivals, place)
     }
 
+    // Every miss with an earlier first wave is below `above`.
     invariant every earlier in 0..at, second in scores {
       card.with_wave(scores[earlier]).with_wave(second).total() < above
         or advances(card.with_wave(scores[earlier]).with_wave(second), rivals, place)
     }
-
-    invariant above == 0 or not is_enough(above - 0.01, card, rivals, place, judges)
 
     after = card.with_wave(first)
     while misses > 0 and advances(after.with_wave(scores[misses - 1]), rivals, place) {
@@ -263,12 +259,10 @@ fn lowest_total_from(card: Card, floor: Points, judges: PanelSize) -> Points? {
   scores = possible_scores(judges)
   var lowest: Points? = none, too_low = scores.size
   for at, first in scores {
-    invariant 0 <= too_low <= scores.size
     invariant every later in at..scores.size, high in too_low..scores.size {
       card.with_wave(scores[later]).with_wave(scores[high]).total() >= floor
     }
 
-    invariant if lowest is some(found) { found >= floor and can_total(found, card, judges) }
     invariant every earlier in 0..at, second in scores {
       card.with_wave(scores[earlier]).with_wave(second).total() < floor
         or (lowest is some(found)

@@ -150,9 +150,7 @@ pub proof fn only_ties_add_rivals_to_pass(card: Card, rivals: [Card], places: Pl
   spec in_the_way = rivals.count(rival => not is_ahead(card, rival))
   claim if now.is_tied { in_the_way >= now.place } else { in_the_way == now.place - 1 }
 
-  prove every rival in rivals { not (is_ahead(card, rival) and is_ahead(rival, card)) } by {
-    never_both_ahead(card, rival)
-  }
+  prove every rival in rivals { not (is_ahead(card, rival) and is_ahead(rival, card)) }
 }
 
 // Fewer surfers are ahead of a winner than of the surfer they beat, so sorting by place ranks them.
@@ -249,7 +247,7 @@ pub proof fn a_penalty_never_helps(clean: Card, punished: Card, rivals: [Card], 
   claim if advances(punished, rivals, places) { advances(clean, rivals, places) }
   claim standing(clean, rivals, places).place <= standing(punished, rivals, places).place
 
-  better_waves_never_hurt(clean, punished, rivals, places)
+  better_waves_never_hurt(clean, punished, rivals, places)  // No clean wave counts for less.
 
   // A rival who beats the clean card beats the punished one too.
   prove every rival in rivals {
