@@ -132,11 +132,24 @@ Proved, for any marks and any number of judges, surfers and waves:
 - Some set of marks gives exactly the needed score, on any panel of up to 2^48 judges.
 - A wave's marks are accepted just when each judge has a mark or a `-`, and more than half have marks.
   The stand-in that's recorded for the wave's note is the one that went into its score.
+- The announcer's section has each surfer's lines, in the order of the standings, and no others. A
+  surfer who is neither disqualified nor in the lead has one for each place that they don't have, from
+  the nearest up to 1st.
+- The score for one wave, the score for two and the total are each the lowest that's sure to get the
+  place, among those that the panel can give. That holds for any marks on the next waves. Two waves are
+  asked for only when one 10 wouldn't do, none are enough just when two 10s wouldn't, and the total is
+  left out just when none is sure.
+- The lines agree with the rows. A surfer is in the lead just when they're alone in 1st, and is
+  disqualified just when their row is. Anyone else has a line for every place above theirs, and for
+  their own just when it's tied. They have one for the last place that goes through just when they
+  aren't advancing, and it asks for one wave just when their row does, with the same score.
 - If the reader finds a mistake, the command prints no results and exits with 1. If it gets past its
   options and exits with 0, the reader was given the whole input, and the whole report was printed.
+  With `--announce`, a blank line and the announcer's section follow it, and without, nothing does.
 
 The proofs are about calls that return, so they don't rule out a crash. They stop at the reader on one
-side, and at the text of each row's cells and of those notes on the other. These are only tested:
+side, and on the other at the text of each row's cells and of those notes, and at the places and figures
+that go into the announcer's lines. These are only tested:
 
 - **Reading the file:** splitting it into lines and words, reading each number, giving each wave and
   interference to the right surfer, and finding every other mistake and its line. Generated heats get
@@ -145,6 +158,9 @@ side, and at the text of each row's cells and of those notes on the other. These
 - **The rest of the report:** putting the rows into a table, the heading, the names, the words "tied
   at the cut" and "disqualified", the list of waves, the other notes, the count of missing marks in a
   note, and the order of the notes and of tied surfers.
-- **The two together.** For generated heats, every word and number that's printed is compared with a
-  separate slow model. They have up to 5 surfers and 13 judges, with uneven and missing marks, and
-  interferences anywhere among the waves. Titles and the alignment of columns have only fixed cases.
+- **The wording of the announcer's lines:** the jersey, the ordinal, `(to advance)` and the text of each
+  figure. So is their speed: six surfers with fifteen waves and 13 judges have to take under a second.
+- **All of it together.** For generated heats, every word and number that's printed is compared with a
+  separate slow model, which tries every pair of scores for the announcer's totals. They have up to 5
+  surfers and 13 judges, with uneven and missing marks, and interferences anywhere among the waves.
+  Titles, the alignment of columns and ordinals past 4th have only fixed cases.
