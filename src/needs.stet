@@ -236,6 +236,7 @@ fn total_above_every_miss(card: Card, rivals: [Card], place: Places, judges: Pan
     }
 
     if misses > 0 {
+      // No lower second wave gives a higher total.
       prove every low in 0..misses {
         after.with_wave(scores[low]).total() <= after.with_wave(scores[misses - 1]).total()
       }
