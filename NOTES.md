@@ -8,7 +8,7 @@ None.
    judge can make or break it. Even with marks missing, it stays within the other judges' range.
    The one exception is a wave that only two of three judges marked. It scores between their marks,
    either judge can sway it, and the report always says that it had only two.
-2. My total is my best two waves, less my penalty, and a penalty never helps me.
+2. My total is the best two of my waves that count, less my penalty, and a penalty never helps me.
 3. I'm ranked on the very numbers that I'm shown: by total, then by best wave, then by each next
    best. If nothing separates two of us, we're shown as tied.
 4. No more of us are told that we're advancing than there are places.
@@ -20,6 +20,9 @@ None.
    no lower figure that the panel can give would be sure to.
 9. I'm told that no two waves are enough only when even two perfect 10s wouldn't do it.
 10. The announcer's lines never disagree with the standings above them.
+11. If the heat has a limit, only my first waves count, up to that many. A wave over the limit never
+    changes anyone's total or place.
+12. Every wave over the limit is still shown, and the report says that it doesn't count.
 
 ## Other rules
 - A wave is accepted whenever more than half of the judges marked it. Otherwise the complaint says
@@ -48,9 +51,11 @@ None.
 - A disqualified surfer is listed last with no place, and doesn't advance even into an empty place.
   Anyone else may advance without riding a wave, if there's room.
 - Tied surfers are listed in the file's order, and the next place is skipped, as in 1, 2, 2, 4.
-- There's no limit on waves, so two more are always taken to be allowed.
-- The announcer's total is the best two of all of a surfer's waves, old and new. So when a new wave
-  and an old one could match a rival's total and lose the countback, matching it isn't sure.
+- Nobody is asked for a wave that would be over the limit, as that would break rules 5 and 8. With no
+  waves left, a surfer who isn't advancing is told "no single wave is enough". The announcer says "no
+  two waves are enough" for any place that the waves they have left can't get.
+- The announcer's total is the best two of a surfer's waves that count, old and new. So when a new
+  wave and an old one could match a rival's total and lose the countback, matching it isn't sure.
 - A surfer who is already advancing has no `(to advance)` line, so nobody has one if there's room for
   everyone.
 - A surfer with no rival left in the heat is in the lead, even without a wave.
