@@ -1,4 +1,4 @@
-// A surfer's score card: their wave scores and their penalty, and so their total.
+// A surfer's score card: the scores of their waves that count, their penalty, and so their total.
 import ./scoring { Points, Score, is_rounded }
 
 // What the event's rules do to the second-best wave of a surfer who interferes.
@@ -12,29 +12,56 @@ pub table sanction_for(interferences: Size, penalty: Penalty) -> Sanction {
   _ | _ => :disqualified
 }
 
-pub type Card { pub readonly waves: List<Score>, pub readonly sanction: Sanction }
+// How many of each surfer's waves count, in an event that has a limit.
+pub type WaveLimit = Int where it >= 2
+
+// `index` is 0 for the first wave that a surfer rides.
+pub fn is_over_limit(index: Size, limit: WaveLimit?) -> Bool {
+  limit is some(most) and index >= most
+}
+
+pub type Card {
+  pub readonly waves: List<Score>,
+  pub readonly sanction: Sanction,
+  pub readonly limit: WaveLimit?,
+}
   // The waves go from best to worst.
   claim every i in 0..@waves.size, j in i..@waves.size { @waves[i] >= @waves[j] }
 
-pub fn Card.new(scores: [Score], sanction: Sanction) -> Card {
-  claim is_permutation(result.waves, scores) and result.sanction == sanction
+// The scores are in the order ridden.
+pub fn Card.new(scores: [Score], sanction: Sanction, limit: WaveLimit? = none) -> Card {
+  claim result.sanction == sanction and result.limit == limit
+  claim if limit is some(most) and scores.size > most {
+    is_permutation(result.waves, scores[..most])
+  } else {
+    is_permutation(result.waves, scores)
+  }
 
-  Card { waves: scores.sorted_by(score => -score.units), sanction }
+  counting = scores.first_items(limit else scores.size)
+  Card { waves: counting.sorted_by(score => -score.units), sanction, limit }
 }
+
+// Whether the surfer's next wave would be over the limit.
+pub fn Card.is_full(self) -> Bool { is_over_limit(@waves.size, @limit) }
 
 // The card as it would be after one more wave.
 pub fn Card.with_wave(self, score: Score) -> Card {
-  claim is_permutation(result.waves, @waves + [score]) and result.sanction == @sanction
+  claim result.sanction == @sanction and result.limit == @limit
+  claim if @is_full() { identical(result, self) }
 
-  // The new wave slots in below the better ones, and pushes the rest down a rank.
-  claim result.wave(0) == max(@wave(0), score)
-  claim every rank in 0..@waves.size {
-    result.wave(rank + 1) == max(@wave(rank + 1), min(@wave(rank), score))
+  // Otherwise the new wave slots in below the better ones, and pushes the rest down a rank.
+  claim if not @is_full() {
+    is_permutation(result.waves, @waves + [score])
+      and result.wave(0) == max(@wave(0), score)
+      and every rank in 0..@waves.size {
+        result.wave(rank + 1) == max(@wave(rank + 1), min(@wave(rank), score))
+      }
   }
 
+  if @is_full() { return self }
   var waves = @waves
   waves.insert(@waves.find_where(wave => wave < score) else @waves.size, score)
-  Card { waves, sanction: @sanction }
+  Card { waves, sanction: @sanction, limit: @limit }
 }
 
 // The score of the best wave at rank 0, of the second best at rank 1, and so on. A wave that wasn't
@@ -85,7 +112,7 @@ pub fn Card.is_disqualified(self) -> Bool { @sanction is :disqualified }
 
 // The same waves make the same card, in whatever order they were added.
 pub proof fn order_of_waves_is_ignored(a: Card, b: Card) {
-  require is_permutation(a.waves, b.waves), a.sanction == b.sanction
+  require is_permutation(a.waves, b.waves), a.sanction == b.sanction, a.limit == b.limit
   claim identical(a, b)
 
   permutation_sorted(a.waves, b.waves, (better, worse) => better > worse)

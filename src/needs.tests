@@ -85,3 +85,16 @@ test "no total is sure when even the highest can lose the countback" {
   expect to_lead(Card.new([10.00], :penalized(:remove)), rival) == :two_waves(8.03, none)
   expect to_lead(clean([10.00]), clean([10.00, 10.00, 4.00])) == :two_waves(10.00, none)
 }
+
+test "a surfer with no waves left isn't asked for one" {
+  card = Card.new([6.00, 5.00], :clean, limit: 2)
+  rival = clean([6.00, each(5.00, 5.03)])
+  expect to_pass(card, rival) is none
+  expect to_lead(card, rival) == :out_of_reach
+}
+
+test "a surfer with one wave left is asked for one, but never for two" {
+  expect to_lead(Card.new([6.00], :clean, limit: 2), clean([8.00, 8.00])) == :one_wave(10.00)
+  expect to_lead(Card.new([5.97], :clean, limit: 2), clean([8.00, 8.00])) == :out_of_reach
+  expect to_lead(Card.new([5.97], :clean, limit: 3), clean([8.00, 8.00])) == :two_waves(8.00, 16.00)
+}
