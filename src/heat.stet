@@ -1,29 +1,36 @@
 // A heat, as the scorer recorded it.
-import ./cards { Card, Penalty, sanction_for }
+import ./cards { Card, Penalty, WaveLimit, sanction_for }
 import ./ranking { Places }
 import ./scoring { Mark, PanelSize, Score }
 
-pub data Rules { judges: PanelSize, places: Places, penalty: Penalty }
+pub data Rules { judges: PanelSize, places: Places, penalty: Penalty, limit: WaveLimit? = none }
 
 // `count` judges gave no mark, and `mark` was used for each of them.
 pub data StandIn { mark: Mark, count: Size }
 
 pub data Wave { score: Score, stand_in: StandIn? = none }
 
-// The waves are in the order that they were ridden.
+// The waves are in the order that they were ridden, and include any that are over the limit.
 pub data Surfer { jersey: Text, name: Text, waves: List<Wave> = [], interferences: Size = 0 }
 
 pub data Heat { title: Text?, rules: Rules, surfers: List<Surfer> }
 
-pub fn Surfer.card(self, penalty: Penalty) -> Card {
-  claim is_permutation(result.waves, @waves.map(wave => wave.score))
+pub fn Surfer.card(self, rules: Rules) -> Card {
+  // The card has the first waves, up to the limit, whatever they scored.
+  spec scores = @waves.map(wave => wave.score)
+  claim result.limit == rules.limit
+  claim if rules.limit is some(most) and scores.size > most {
+    is_permutation(result.waves, scores[..most])
+  } else {
+    is_permutation(result.waves, scores)
+  }
 
   // One interference brings the event's penalty, and a second disqualifies.
   claim match result.sanction {
     :clean => @interferences == 0
-    :penalized(applied) => @interferences == 1 and applied == penalty
+    :penalized(applied) => @interferences == 1 and applied == rules.penalty
     :disqualified => @interferences >= 2
   }
 
-  Card.new(@waves.map(wave => wave.score), sanction_for(@interferences, penalty))
+  Card.new(@waves.map(wave => wave.score), sanction_for(@interferences, rules.penalty), rules.limit)
 }

@@ -1,6 +1,6 @@
 // Reads a heat file. README.md describes the format.
 import unicode
-import ./cards { Penalty }
+import ./cards { Penalty, WaveLimit }
 import ./heat { Heat, Rules, StandIn, Surfer, Wave }
 import ./ranking { Places }
 import ./scoring { Mark, PanelSize, Tenths, stand_in_mark, wave_score, with_stand_ins }
@@ -13,6 +13,7 @@ table Keyword  | usage: Str {
   surfer       | "`surfer JERSEY` or `surfer JERSEY NAME`"
   wave         | "`wave JERSEY MARK MARK ...`"
   interference | "`interference JERSEY`"
+  limit        | "`limit N`, where N is a whole number, 2 or more"
 }
 
 type Problem =
@@ -57,6 +58,7 @@ type Draft {
   judges: PanelSize? = none,
   places: Places? = none,
   penalty: Penalty? = none,
+  limit: WaveLimit? = none,
   surfers: Map<Text, Surfer> = Map(),
 }
 
@@ -90,6 +92,7 @@ fn Draft.add_line(edit self, line: [u8]) {
     (:advance, [count]) => set_once(edit @places, parse_places(count) else fail malformed, keyword)
     (:penalty, [name]) =>
       set_once(edit @penalty, Penalty.from_name(name.lower_ascii()) else fail malformed, keyword)
+    (:limit, [count]) => set_once(edit @limit, parse_limit(count) else fail malformed, keyword)
     (:surfer, [_, ..]) => @add_surfer(typed[1], typed[2..].join(" "))
     (:wave, [jersey, ..]) => @add_wave(jersey, words[2..])
     (:interference, [jersey]) => @surfer(jersey).interferences += 1
@@ -116,6 +119,8 @@ fn set_once<T>(edit setting: T?, take value: T, keyword: Keyword) {
 fn parse_judges(word: Str) -> PanelSize? { PanelSize.of(try word.to_int()) }
 
 fn parse_places(word: Str) -> Places? { Places.of(try word.to_int()) }
+
+fn parse_limit(word: Str) -> WaveLimit? { WaveLimit.of(try word.to_int()) }
 
 fn Draft.add_surfer(edit self, jersey: Str, name: Str) {
   key = jersey_key(jersey)
@@ -190,6 +195,7 @@ fn Draft.finish(self) -> Heat {
     judges: @judges else fail Problem.missing(:judges),
     places: @places else fail Problem.missing(:advance),
     penalty: @penalty else fail Problem.missing(:penalty),
+    limit: @limit,
   }
 
   if @surfers.is_empty() { fail Problem.missing(:surfer) }

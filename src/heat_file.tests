@@ -20,6 +20,7 @@ test "a file with every kind of line" {
     judges 4
     advance 1
     penalty remove
+    limit 10
 
     surfer Red Ana  de Souza
     surfer Blue
@@ -29,7 +30,7 @@ test "a file with every kind of line" {
     """
   expect parse(input) == Heat {
     title: "Heat #3",
-    rules: Rules { judges: 4, places: 1, penalty: :remove },
+    rules: Rules { judges: 4, places: 1, penalty: :remove, limit: 10 },
     surfers: [
       Surfer {
         jersey: "Red",
@@ -159,6 +160,13 @@ test "a line of the wrong shape is shown the right one" {
     "judges 5 5",
     "advance 0",
     "penalty double",
+    "limit",
+    "limit 1",
+    "limit 0",
+    "limit -2",
+    "limit 2.5",
+    "limit ten",
+    "limit 10 waves",
     "surfer",
     "wave",
     "interference",
@@ -169,7 +177,7 @@ test "a line of the wrong shape is shown the right one" {
 
 test "a line that means nothing isn't skipped" {
   expect complaint_about("wav Red 5 5 5 5 5")
-    == "line 5: `wav` isn't one of heat, judges, advance, penalty, surfer, wave, interference"
+    == "line 5: `wav` isn't one of heat, judges, advance, penalty, surfer, wave, interference, limit"
   not_text = "line 1: it isn't UTF-8 text, or it has a control character"
   expect complaint([0xff]) == not_text
   expect complaint(each("surfer \u{1b}[2J", "# note\rinterference Red")) == not_text

@@ -71,12 +71,34 @@ test "a wave that half of the judges or fewer marked gives no results" with scen
   })
 }
 
+test "a wrong limit, a second one, or a mistake in a wave over it gives no results" with scenarios {
+  rules = "judges 3\nadvance 1\npenalty halve\n"
+  with_tool(() => {
+    expect run_command("", input: "{rules}limit 1\nsurfer Red\n") == CommandResult {
+      exit_code: 1,
+      stderr: "heatscore: line 4: expected `limit N`, where N is a whole number, 2 or more\n",
+    }
+
+    expect run_command("", input: "limit 10\n{rules}surfer Red\nlimit 10\n") == CommandResult {
+      exit_code: 1,
+      stderr: "heatscore: line 6: there's already a line that begins with `limit`\n",
+    }
+
+    waves = "wave Red 5 5 5\nwave Red 6 6 6\nwave Red 7 7 11\n"
+    expect run_command("", input: "{rules}limit 2\nsurfer Red\n{waves}") == CommandResult {
+      exit_code: 1,
+      stderr: "heatscore: line 8: `11` isn't a mark: write 0 to 10 in tenths, or - for a missing one\n",
+    }
+  })
+}
+
 test "a missing file, a wrong option and help" with scenarios {
   with_tool(() => {
     expect run_command("x")
       == CommandResult { exit_code: 2, stderr: "heatscore: \"x\": no such file or folder\n" }
     expect run_command("--wrong").exit_code == 2
     expect run_command("--help").stdout.contains("penalty halve")
+    expect run_command("--help").stdout.contains("limit 10")
     expect run_command("--help").stdout.contains("--announce")
   })
 }

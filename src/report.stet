@@ -46,7 +46,8 @@ fn heading(heat: Heat) -> Text {
     "The top {heat.rules.places} advance"
   }
 
-  "{title}{heat.rules.judges} judges. {advance}. Interference {effect(heat.rules.penalty)} the second-best wave.\n"
+  limit = if heat.rules.limit is some(most) { " Only the first {most} waves count." } else { "" }
+  "{title}{heat.rules.judges} judges. {advance}. Interference {effect(heat.rules.penalty)} the second-best wave.{limit}\n"
 }
 
 fn standings(rows: [Row]) -> Text {

@@ -227,6 +227,40 @@ test "a disqualified surfer's wave with two marks is flagged too" {
     == "A: wave 1 uses 3.5 for 1 missing mark, the average of only two judges."
 }
 
+test "the rules give the limit, and the wave that reaches it counts" {
+  file = """
+    judges 3
+    advance 1
+    penalty remove
+    limit 10
+    surfer Red
+    surfer Blue
+    wave Red 1 1 1
+    wave Red 2 2 2
+    wave Red 3 3 3
+    wave Red 1 1 1
+    wave Red 2 2 2
+    wave Red 3 3 3
+    wave Red 1 1 1
+    wave Red 2 2 2
+    wave Red 3 3 3
+    wave Red 6 6 6
+    wave Blue 4 4 4
+    wave Blue 4.5 4.5 4.5
+    """
+  expect lines_for(file) == [
+    "3 judges. The winner advances. Interference removes the second-best wave. Only the first 10 waves count.",
+    "",
+    "Place  Surfer  Total  Best  Second  Status",
+    "1      Red      9.00  6.00    3.00  advancing",
+    "2      Blue     8.50  4.50    4.00  needs 4.60",
+    "",
+    "Waves, in the order ridden",
+    "Red    1.00   2.00   3.00   1.00   2.00   3.00   1.00   2.00   3.00   6.00",
+    "Blue   4.00   4.50",
+  ]
+}
+
 // The fixed cases above check how the columns line up.
 test "every word and number that's printed matches the model" (event: Event) {
   printed = lines_for(event.lines().join("\n")).map(line => line.words().list().join(" "))

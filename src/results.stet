@@ -10,7 +10,7 @@ pub data Row { surfer: Surfer, card: Card, standing: Standing, needed: Score? }
 
 // Everyone's card, in the file's order.
 pub spec fn cards_of(heat: Heat) -> List<Card> {
-  heat.surfers.map(surfer => surfer.card(heat.rules.penalty))
+  heat.surfers.map(surfer => surfer.card(heat.rules))
 }
 
 // Whether `row` has the surfer at `at` and their own card, with the standing and the needed score
@@ -50,7 +50,7 @@ pub fn tabulate(heat: Heat) -> List<Row> {
     not is_ahead(result[lower].card, result[upper].card)
   }
 
-  cards = heat.surfers.map(surfer => surfer.card(heat.rules.penalty))
+  cards = heat.surfers.map(surfer => surfer.card(heat.rules))
   var rows = List.filled_by(cards.size, at => {
     row_for(heat.surfers[at], cards[at], rivals_of(cards, at), heat.rules)
   })
