@@ -37,6 +37,56 @@ test "--announce adds a last section, wherever the option and the file come" wit
   })
 }
 
+test "a heat with a limit, where even a disqualified surfer's extra wave is noted" with scenarios {
+  file = """
+    heat Final
+    judges 3
+    advance 1
+    penalty remove
+    limit 3
+    surfer Red
+    surfer Blue
+    surfer White
+    wave Red 7 7 7
+    wave Red 6.5 6.5 6.5
+    wave Red 1 1 1
+    wave Red 10 10 10
+    wave Blue 2 2 2
+    wave White 8 8 8
+    wave White 8 8 8
+    wave White 8 8 8
+    wave White 8 8 8
+    interference White
+    interference White
+    """
+  expected = """
+    Final
+    3 judges. The winner advances. Interference removes the second-best wave. Only the first 3 waves count.
+
+    Place  Surfer  Total  Best  Second  Status
+    1      Red     13.50  7.00    6.50  advancing
+    2      Blue     2.00  2.00       -  no single wave is enough
+    -      White       -     -       -  disqualified
+
+    Waves, in the order ridden
+    Red     7.00   6.50   1.00  10.00
+    Blue    2.00
+    White   8.00   8.00   8.00   8.00
+
+    Red: wave 4 is over the limit, and doesn't count.
+    White: disqualified for 2 interferences.
+    White: wave 4 is over the limit, and doesn't count.
+
+    What each surfer needs
+    Red: in the lead.
+    Blue: for 1st (to advance), needs two waves of 6.80, or any two that bring the total to 13.60.
+    White: disqualified.
+    """
+  with_tool(() => {
+    expect run_command("--announce", input: file) == CommandResult { stdout: "{expected}\n" }
+  })
+}
+
 test "nothing is announced from a file with a mistake" with scenarios {
   input = "judges 3\nadvance 1\npenalty halve\nsurfer Red\nsurfer Blue\nwave Red 7 7 7\nwave Blue 7 7 11\n"
   with_tool(() => {

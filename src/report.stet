@@ -1,8 +1,8 @@
 // Lays out a heat's results for the scorer. It prints the ranking's own numbers, and rounds
 // nothing.
 import unicode
-import ./cards { Penalty }
-import ./heat { Heat, StandIn, Surfer }
+import ./cards { Penalty, is_over_limit }
+import ./heat { Heat, Rules, StandIn, Surfer }
 import ./results { Row, tabulate }
 import ./scoring { PanelSize, Points }
 
@@ -11,12 +11,7 @@ pub fn report(heat: Heat) -> Text {
   claim every surfer in heat.surfers { has_stand_in_notes(result, surfer, heat.rules.judges) }
 
   rows = tabulate(heat)
-  sections: List<Text> = [
-    heading(heat),
-    standings(rows),
-    waves(rows),
-    notes(rows, heat.rules.judges),
-  ]
+  sections: List<Text> = [heading(heat), standings(rows), waves(rows), notes(rows, heat.rules)]
 
   // Every surfer has a row, so their notes are in the last section, which ends the report.
   prove every surfer in heat.surfers { has_stand_in_notes(sections[3], surfer, heat.rules.judges) }
@@ -122,8 +117,8 @@ fn waves_line(row: Row) -> List<Text> {
 }
 
 // Explains whatever a reader couldn't work out from the two tables.
-fn notes(rows: [Row], judges: PanelSize) -> Text {
-  claim every row in rows { has_stand_in_notes(result, row.surfer, judges) }
+fn notes(rows: [Row], rules: Rules) -> Text {
+  claim every row in rows { has_stand_in_notes(result, row.surfer, rules.judges) }
 
   var text = ""
   for at, row in rows {
@@ -131,7 +126,12 @@ fn notes(rows: [Row], judges: PanelSize) -> Text {
     if interference_note(row) is some(note) { text.add("{note}\n") }
     for index, wave in row.surfer.waves {
       stand_in = wave.stand_in else continue
-      text.add("{stand_in_note(row.surfer.jersey, index, stand_in, judges)}\n")
+      text.add("{stand_in_note(row.surfer.jersey, index, stand_in, rules.judges)}\n")
+    }
+
+    for index in 0..row.surfer.waves.size {
+      if not is_over_limit(index, rules.limit) { continue }
+      text.add("{over_limit_note(row.surfer.jersey, index)}\n")
     }
   }
 
@@ -145,6 +145,10 @@ fn stand_in_note(jersey: Str, index: Size, stand_in: StandIn, judges: PanelSize)
   missing = stand_in.count.with_noun("missing mark")
   warning = if judges - stand_in.count == 2 { ", the average of only two judges" } else { "" }
   "{jersey}: wave {index + 1} uses {stand_in.mark} for {missing}{warning}."
+}
+
+fn over_limit_note(jersey: Str, index: Size) -> Text {
+  "{jersey}: wave {index + 1} is over the limit, and doesn't count."
 }
 
 fn countback_note(row: Row, above: [Row]) -> Text? {

@@ -261,6 +261,110 @@ test "the rules give the limit, and the wave that reaches it counts" {
   ]
 }
 
+test "a wave over the limit is shown, but isn't in the total" {
+  file = """
+    heat Juniors 1
+    judges 5
+    advance 1
+    penalty halve
+    limit 3
+    surfer Red Ana Souza
+    surfer Blue Kai Mahoe
+    wave Red 6 6 6 6 6
+    wave Blue 5 5.5 5.5 6 6
+    wave Red 2 2 2 2 2
+    wave Red 5.5 5.5 5.5 5.5 5.5
+    wave Red 9 9 9.5 9 8.5
+    wave Blue 4 4 4 4 4
+    """
+  expect lines_for(file) == [
+    "Juniors 1",
+    "5 judges. The winner advances. Interference halves the second-best wave. Only the first 3 waves count.",
+    "",
+    "Place  Surfer            Total  Best  Second  Status",
+    "1      Ana Souza (Red)   11.50  6.00    5.50  advancing",
+    "2      Kai Mahoe (Blue)   9.67  5.67    4.00  needs 5.87",
+    "",
+    "Waves, in the order ridden",
+    "Red    6.00   2.00   5.50   9.00",
+    "Blue   5.67   4.00",
+    "",
+    "Red: wave 4 is over the limit, and doesn't count.",
+  ]
+}
+
+test "a wave over the limit can't win a countback, even if the limit comes last" {
+  file = """
+    judges 3
+    advance 2
+    penalty halve
+    surfer Red
+    surfer Blue
+    surfer White
+    wave Red 7 7 7
+    wave Red 6 6 6
+    wave Red 3 3 3
+    wave Red 5.5 5.5 5.5
+    wave Blue 6 6 6
+    wave Blue 4 4 4
+    wave Blue 7 7 7
+    wave White 5 5 5
+    LIMIT 3
+    """
+  expect lines_for(file) == [
+    "3 judges. The top 2 advance. Interference halves the second-best wave. Only the first 3 waves count.",
+    "",
+    "Place  Surfer  Total  Best  Second  Status",
+    "1      Blue    13.00  7.00    6.00  advancing",
+    "2      Red     13.00  7.00    6.00  advancing",
+    "3      White    5.00  5.00       -  needs 8.00",
+    "",
+    "Waves, in the order ridden",
+    "Blue    6.00   4.00   7.00",
+    "Red     7.00   6.00   3.00   5.50",
+    "White   5.00",
+    "",
+    "Red: behind Blue on countback.",
+    "Red: wave 4 is over the limit, and doesn't count.",
+  ]
+}
+
+test "the notes on waves over the limit come after a surfer's others" {
+  file = """
+    limit 2
+    judges 3
+    advance 2
+    penalty halve
+    surfer Red
+    surfer Blue
+    wave Red 0 0 0
+    wave Red 8 8 8
+    wave Red 9 - 9.5
+    wave Red 7 7 7
+    wave Blue 5 5 5
+    wave Blue 4.5 4.5 4.5
+    wave Blue 6 6 6
+    interference Blue
+    """
+  expect lines_for(file) == [
+    "3 judges. The top 2 advance. Interference halves the second-best wave. Only the first 2 waves count.",
+    "",
+    "Place  Surfer  Total  Best  Second  Status",
+    "1      Red      8.00  8.00    0.00  advancing",
+    "2      Blue     7.25  5.00    2.25  advancing",
+    "",
+    "Waves, in the order ridden",
+    "Red    0.00   8.00   9.30   7.00",
+    "Blue   5.00   4.50   6.00",
+    "",
+    "Red: wave 3 uses 9.3 for 1 missing mark, the average of only two judges.",
+    "Red: wave 3 is over the limit, and doesn't count.",
+    "Red: wave 4 is over the limit, and doesn't count.",
+    "Blue: interference halves the second-best wave, 4.50.",
+    "Blue: wave 3 is over the limit, and doesn't count.",
+  ]
+}
+
 // The fixed cases above check how the columns line up.
 test "every word and number that's printed matches the model" (event: Event) {
   printed = lines_for(event.lines().join("\n")).map(line => line.words().list().join(" "))
