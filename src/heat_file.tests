@@ -256,7 +256,8 @@ test "a slip anywhere in a heat is pointed out by its line" (
 test "no rule, title or surfer may be given again later" (event: Event) {
   lines = event.lines()
   file = "heat Final\n{lines.join("\n")}\n"
-  for again in lines.first_items(3 + event.entries.size) + ["heat Final"] {
+  for again in lines + ["heat Final"] {
+    if again.starts_with("wave ") or again.starts_with("interference ") { continue }
     expect complaint(file + again).starts_with("line {lines.size + 2}: there's already a ")
   }
 }

@@ -32,7 +32,12 @@ data Entry { rides: Rides, calls: Calls, repeats_previous: Bool, has_name: Bool 
 type Entries = List<Entry> where 1 <= it.size <= 5
 type Judges = Int where 3 <= it <= 13
 type Advance = Int where 1 <= it <= 3
-pub data Event { judges: Judges, advance: Advance, halves: Bool, entries: Entries }
+
+// The limit's line may be anywhere in the file, and `position` picks the place.
+type MostWaves = Int where 2 <= it <= 5
+pub data Limit { waves: MostWaves, position: u8 }
+
+pub data Event { judges: Judges, advance: Advance, halves: Bool, limit: Limit?, entries: Entries }
 
 // Each judge's mark, or none if it's missing. No more are missing than a wave may lack.
 fn marks_for(ride: Ride, judges: Int) -> List<Int?> {
@@ -81,6 +86,10 @@ pub fn Event.lines(self) -> List<Text> {
     }
   }
 
+  if @limit is some(limit) {
+    lines.insert(Int(limit.position) % (lines.size + 1), "limit {limit.waves}")
+  }
+
   lines
 }
 
@@ -103,9 +112,16 @@ pub fn score(marks: [Int?]) -> Int {
   divide(10 * middle_sum(marks.map(mark => mark else stand_in(marks))), marks.size - 2)
 }
 
+// The scores that count, of those that are given in the order ridden.
+fn Event.allowed(self, scores: [Int]) -> List<Int> {
+  var allowed = copy scores
+  if @limit is some(limit) { allowed.truncate(limit.waves) }
+  allowed
+}
+
 // What the surfer's waves count for, with the best first and the penalized one second.
 fn Event.counted(self, at: Int, scores: [Int]) -> List<Int> {
-  var waves = scores.sorted().reversed()
+  var waves = @allowed(scores).sorted().reversed()
   if @entries[at].calls.size == 1 and waves.size >= 2 {
     waves[1] = if @halves { waves[1].ceil_div(2) } else { 0 }
   }
@@ -180,8 +196,9 @@ fn Event.effect(self) -> Text {
 // The lines that the scorer should see, with single spaces between the columns.
 pub fn Event.printed(self) -> List<Text> {
   advance = if @advance == 1 { "The winner advances" } else { "The top {@advance} advance" }
+  limit = @limit.map(limit => " Only the first {limit.waves} waves count.") else ""
   var lines: List<Text> = [
-    "{@judges} judges. {advance}. Interference {@effect()}.",
+    "{@judges} judges. {advance}. Interference {@effect()}.{limit}",
     "",
     "Place Surfer Total Best Second Status",
   ]
@@ -228,7 +245,7 @@ fn Event.notes(self, outcome: Outcome, outcomes: [Outcome]) -> List<Text> {
 
   calls = @entries[outcome.at].calls.size
   if calls == 1 {
-    second = outcome.scores.sorted().reversed().get(1).map(wave => points(wave))
+    second = @allowed(outcome.scores).sorted().reversed().get(1).map(wave => points(wave))
     notes.push("interference {@effect()}, {second else "once there is one"}")
   }
 
@@ -239,6 +256,10 @@ fn Event.notes(self, outcome: Outcome, outcomes: [Outcome]) -> List<Text> {
     noun = if missing == 1 { "mark" } else { "marks" }
     note = "wave {index + 1} uses {written(stand_in(marks))} for {missing} missing {noun}"
     notes.push(if @judges == 3 { "{note}, the average of only two judges" } else { note })
+  }
+
+  for index in @allowed(outcome.scores).size..outcome.scores.size {
+    notes.push("wave {index + 1} is over the limit, and doesn't count")
   }
 
   notes.map(note => "{jersey(outcome.at)}: {note}.")
