@@ -147,6 +147,33 @@ test "a surfer with no rival left is in the lead, even without a wave" {
   expect announced(file + "surfer B") == ["B: in the lead.", "A: disqualified."]
 }
 
+test "nobody is asked for more waves than they have left" {
+  file = """
+    judges 3
+    advance 1
+    penalty halve
+    limit 2
+    surfer Red
+    surfer Blue
+    surfer White
+    surfer Green
+    wave Red 7 7 7
+    wave Red 7 7 7
+    wave Blue 7 7 7
+    wave Blue 5 5 5
+    wave White 3 3 3
+    """
+  expect announced(file) == [
+    "Red: in the lead.",
+    "Blue: for 1st (to advance), no two waves are enough.",
+    "White: for 2nd, needs 9.00.",
+    "White: for 1st (to advance), no two waves are enough.",
+    "Green: for 3rd, needs 3.10.",
+    "Green: for 2nd, needs two waves of 6.10, or any two that bring the total to 12.10.",
+    "Green: for 1st (to advance), needs two waves of 7.10, or any two that bring the total to 14.10.",
+  ]
+}
+
 test "places are English ordinals" {
   places: List<Places> = [1, 2, 3, 4, 10, 11, 12, 13, 14, 20, 21, 22, 23, 101, 111, 112, 113, 121]
   expect places.map(ordinal).join(" ")
