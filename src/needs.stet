@@ -26,6 +26,9 @@ pub fn needed_score(card: Card, rivals: [Card], places: Places, judges: PanelSiz
   // There's no such score only when even a perfect wave wouldn't do.
   claim (result is none) == not advances(card.with_wave(10), rivals, places)
 
+  // That's common under a limit, and saves the search.
+  if not advances(card.with_wave(10), rivals, places) { return none }
+
   for hundredths in 0..=1000 {
     score: Score = Points.units(hundredths)
     if is_possible(score, judges) and advances(card.with_wave(score), rivals, places) {
@@ -140,6 +143,8 @@ fn needed_twice(card: Card, rivals: [Card], place: Places, judges: PanelSize) ->
       result is some(needed) and needed <= score
     }
   }
+
+  if not advances(card.with_wave(10).with_wave(10), rivals, place) { return none }
 
   for score in possible_scores(judges) {
     if advances(card.with_wave(score).with_wave(score), rivals, place) { return score }
