@@ -34,3 +34,27 @@ pub fn Surfer.card(self, rules: Rules) -> Card {
 
   Card.new(@waves.map(wave => wave.score), sanction_for(@interferences, rules.penalty), rules.limit)
 }
+
+// The card that the searches try is the one that the surfer gets once the wave is in the file,
+// whether or not it's over the limit.
+pub proof fn the_next_wave_goes_on_the_card(
+  before: Surfer,
+  after: Surfer,
+  wave: Wave,
+  rules: Rules,
+) {
+  require identical(after.waves, before.waves + [wave]), after.interferences == before.interferences
+  claim identical(after.card(rules), before.card(rules).with_wave(wave.score))
+
+  earlier = before.waves.map(each => each.score)
+  scores = after.waves.map(each => each.score)
+  prove identical(scores, earlier + [wave.score])
+  if rules.limit is some(most) and earlier.size >= most {
+    prove identical(scores[..most], earlier[..most])
+    prove is_permutation(after.card(rules).waves, before.card(rules).waves)
+  } else {
+    prove is_permutation(after.card(rules).waves, before.card(rules).waves + [wave.score])
+  }
+
+  cards.order_of_waves_is_ignored(after.card(rules), before.card(rules).with_wave(wave.score))
+}

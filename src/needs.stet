@@ -26,8 +26,14 @@ pub fn needed_score(card: Card, rivals: [Card], places: Places, judges: PanelSiz
   // There's no such score only when even a perfect wave wouldn't do.
   claim (result is none) == not advances(card.with_wave(10), rivals, places)
 
-  // That's common under a limit, and saves the search.
-  if not advances(card.with_wave(10), rivals, places) { return none }
+  // Under a limit, many surfers have no waves left, so this often saves the search.
+  if not advances(card.with_wave(10), rivals, places) {
+    prove every score: Score { not advances(card.with_wave(score), rivals, places) } by {
+      ranking.better_waves_never_hurt(card.with_wave(10), card.with_wave(score), rivals, places)
+    }
+
+    return none
+  }
 
   for hundredths in 0..=1000 {
     score: Score = Points.units(hundredths)
@@ -144,7 +150,15 @@ fn needed_twice(card: Card, rivals: [Card], place: Places, judges: PanelSize) ->
     }
   }
 
-  if not advances(card.with_wave(10).with_wave(10), rivals, place) { return none }
+  if not advances(card.with_wave(10).with_wave(10), rivals, place) {
+    prove every score: Score {
+      not advances(card.with_wave(score).with_wave(score), rivals, place)
+    } by {
+      better_pairs_never_hurt(card, score, score, 10, 10, rivals, place)
+    }
+
+    return none
+  }
 
   for score in possible_scores(judges) {
     if advances(card.with_wave(score).with_wave(score), rivals, place) { return score }

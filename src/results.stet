@@ -123,12 +123,7 @@ pub proof fn the_next_run_keeps_the_promise(
   // The rivals are as they were, and the new card is the one that the search tried.
   rivals = cards_of(before).without(at)
   prove identical(cards_of(after).without(at), rivals)
-  prove identical(
-    after.surfers[at].waves.map(each => each.score),
-    before.surfers[at].waves.map(each => each.score) + [wave.score],
-  )
-  prove is_permutation(new_row.card.waves, old_row.card.waves + [wave.score])
-  cards.order_of_waves_is_ignored(new_row.card, old_row.card.with_wave(wave.score))
+  heat.the_next_wave_goes_on_the_card(before.surfers[at], after.surfers[at], wave, before.rules)
   marks = with_stand_ins(given, before.rules.judges)
   needs.the_needed_score_is_the_truth(old_row.card, rivals, before.rules.places, marks)
 }
