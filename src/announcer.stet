@@ -1,6 +1,6 @@
 // Tells the beach announcer what each surfer needs for every place that they don't have.
 import ./cards { Card }
-import ./heat { Heat, Rules }
+import ./heat { Heat, Rules, Surfer }
 import ./needs { Need, need_for }
 import ./ranking { Places, advances, is_ahead, rivals_of }
 import ./results { Row, cards_of, is_row_of, tabulate }
@@ -122,6 +122,19 @@ table suffix(tens: Int, ones: Int) -> Str {
 
 spec fn has_line_for(goal: Int, told: [Call]) -> Bool {
   any call in told { call is :chasing(place, _) and place == goal }
+}
+
+// Nobody is asked for more waves than they have left.
+pub proof fn the_lines_keep_to_the_limit(surfer: Surfer, rivals: [Card], rules: Rules) {
+  claim every call in calls(surfer.card(rules), rivals, rules.judges) {
+    if rules.limit is some(most) and call is :chasing(_, need) {
+      match need {
+        :one_wave(_) => surfer.waves.size + 1 <= most
+        :two_waves(_, _) => surfer.waves.size + 2 <= most
+        :out_of_reach => true
+      }
+    }
+  }
 }
 
 // The other rows hold the same rivals that a surfer's standing was worked out against.

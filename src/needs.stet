@@ -123,6 +123,9 @@ pub fn need_for(card: Card, rivals: [Card], place: Places, judges: PanelSize) ->
     }
   }
 
+  // Two waves are asked for only if both would count.
+  claim if result is :two_waves(_, _) and card.limit is some(most) { card.waves.size + 2 <= most }
+
   spec single = needed_score(card, rivals, place, judges)
   claim needed_score(card, rivals, place, judges) returns _
     and if result is :one_wave(score) { single == score } else { single is none }

@@ -128,6 +128,40 @@ pub proof fn the_next_run_keeps_the_promise(
   needs.the_needed_score_is_the_truth(old_row.card, rivals, before.rules.places, marks)
 }
 
+// The surfer at `rider` has used up their waves, and rides another. Whatever it scores, the surfer
+// at `at` keeps their total, their place and their needed score.
+pub proof fn a_wave_over_the_limit_changes_nothing(
+  before: Heat,
+  after: Heat,
+  rider: Size,
+  wave: Wave,
+  at: Size,
+  old_row: Row,
+  new_row: Row,
+) {
+  require adds_wave(before, after, rider, wave)
+  require before.rules.limit is some(most) and before.surfers[rider].waves.size >= most
+  require at < before.surfers.size, is_row_of(old_row, before, at), is_row_of(new_row, after, at)
+  claim new_row.card == old_row.card and new_row.card.total() == old_row.card.total()
+  claim new_row.standing == old_row.standing and new_row.needed == old_row.needed
+
+  heat.the_next_wave_goes_on_the_card(
+    before.surfers[rider],
+    after.surfers[rider],
+    wave,
+    before.rules,
+  )
+  prove identical(cards_of(after)[rider], cards_of(before)[rider])
+  prove identical(cards_of(after).without(rider), cards_of(before).without(rider))
+  prove identical(cards_of(after), cards_of(before))
+}
+
+// A surfer who has used up their waves is never told that another would advance them.
+pub proof fn no_needed_score_without_a_wave_left(heat: Heat, at: Size, row: Row) {
+  require at < heat.surfers.size, is_row_of(row, heat, at)
+  claim if heat.rules.limit is some(most) and row.surfer.waves.size >= most { row.needed is none }
+}
+
 proof fn rows_never_overfill(rows: [Row], cards: [Card], places: Places) {
   require rows.size == cards.size
   require every at, row in rows {
