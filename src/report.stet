@@ -1,7 +1,7 @@
 // Lays out a heat's results for the scorer. It prints the ranking's own numbers, and rounds
 // nothing.
 import unicode
-import ./cards { Penalty, is_over_limit }
+import ./cards { Penalty, WaveLimit, is_over_limit }
 import ./heat { Heat, Rules, StandIn, Surfer }
 import ./results { Row, tabulate }
 import ./scoring { PanelSize, Points }
@@ -10,11 +10,15 @@ pub fn report(heat: Heat) -> Text {
   // Every wave with a missing mark gets its note, whoever rode it and wherever they placed.
   claim every surfer in heat.surfers { has_stand_in_notes(result, surfer, heat.rules.judges) }
 
+  // So does every wave that's over the limit.
+  claim every surfer in heat.surfers { has_over_limit_notes(result, surfer, heat.rules.limit) }
+
   rows = tabulate(heat)
   sections: List<Text> = [heading(heat), standings(rows), waves(rows), notes(rows, heat.rules)]
 
   // Every surfer has a row, so their notes are in the last section, which ends the report.
   prove every surfer in heat.surfers { has_stand_in_notes(sections[3], surfer, heat.rules.judges) }
+  prove every surfer in heat.surfers { has_over_limit_notes(sections[3], surfer, heat.rules.limit) }
   text = sections.filter(section => not section.is_empty()).join("\n")
   prove text.ends_with(sections[3])
   text
@@ -25,6 +29,12 @@ spec fn has_stand_in_notes(text: Str, surfer: Surfer, judges: PanelSize) -> Bool
     if wave.stand_in is some(stand_in) {
       text.contains(stand_in_note(surfer.jersey, index, stand_in, judges))
     }
+  }
+}
+
+spec fn has_over_limit_notes(text: Str, surfer: Surfer, limit: WaveLimit?) -> Bool {
+  if limit is some(most) {
+    every index in most..surfer.waves.size { text.contains(over_limit_note(surfer.jersey, index)) }
   }
 }
 
@@ -111,6 +121,10 @@ fn waves(rows: [Row]) -> Text {
 }
 
 fn waves_line(row: Row) -> List<Text> {
+  // Every wave is shown, even if it's over the limit.
+  claim result.size == 1 + row.surfer.waves.size
+  claim every index, wave in row.surfer.waves { result[1 + index].ends_with("{wave.score}") }
+
   var line: List<Text> = [row.surfer.jersey]
   for wave in row.surfer.waves { line.push("{wave.score}".pad_start("10.00".size)) }
   line
@@ -119,6 +133,7 @@ fn waves_line(row: Row) -> List<Text> {
 // Explains whatever a reader couldn't work out from the two tables.
 fn notes(rows: [Row], rules: Rules) -> Text {
   claim every row in rows { has_stand_in_notes(result, row.surfer, rules.judges) }
+  claim every row in rows { has_over_limit_notes(result, row.surfer, rules.limit) }
 
   var text = ""
   for at, row in rows {
