@@ -49,7 +49,8 @@ way. Penalties and countbacks apply to the new waves too. A line gives the first
 
 1. **`needs 8.47`** is the lowest score that this panel can give which would get the place in one wave.
 2. **`needs two waves of 6.27`** is the lowest that would get it if both of the next two scored that.
-3. **`no two waves are enough`**, even two 10s.
+3. **`no two waves are enough`**, even two 10s. A wave over the limit gains nothing, so a surfer with
+   one wave left is never asked for two, and one with none left gets this for every place.
 
 The total in the second form is as the standings would show it, after any penalty. It's the lowest
 *sure* one: some two scores from this panel give exactly that, and every two that give that or more get
@@ -76,6 +77,7 @@ Add a line as each wave is judged, and run the command again.
 | `judges N` | The size of the panel, 3 or more. It comes before the waves. |
 | `advance N` | How many surfers go through. |
 | `penalty halve` or `penalty remove` | What interference does to the offender's second-best wave. |
+| `limit N` | Only each surfer's first N waves count. N is 2 or more. It's optional, and may come anywhere, once. |
 | `surfer JERSEY NAME` | A surfer, before their waves. The jersey is one word, and the name is optional. |
 | `wave JERSEY MARKS` | One mark for each judge, from 0 to 10 in tenths, or `-` if it's missing. |
 | `interference JERSEY` | One interference call. |
@@ -94,6 +96,10 @@ different jerseys: `Red` typed with a Cyrillic `е` can be entered as a second s
   wave. The stand-in is their plain average, to the nearest tenth, and the wave scores that:
   `6 6.5 -` is 6.30, and `- 7 0` is 3.50. So it lies between the two marks, and either judge can sway
   it. Its note always says that it's "the average of only two judges".
+- **With a limit,** only each surfer's first waves count, in the file's order, whatever they scored.
+  The total, the penalty and the countback use only those. A later wave is still checked, scored and
+  listed, and gets a note: `Red: wave 11 is over the limit, and doesn't count.` An interference counts
+  whenever it's called.
 - **A total** is the best two waves. One interference halves or removes whichever wave is second
   best at the time, and a halved wave is rounded before it's added. A second disqualifies.
 - **Equal totals** go to a countback: the best wave, then each next best, as they count after the
@@ -101,6 +107,7 @@ different jerseys: `Red` typed with a Cyrillic `е` can be entered as a second s
   they're "tied at the cut".
 - **The needed score** is the lowest that this panel can give which would advance the surfer
   outright, if nobody else scores. Five judges can give 6.50 or 6.53, so nobody is told 6.51.
+  A surfer who has reached the limit has none, and is told "no single wave is enough".
 
 ## What's proved, and what's tested
 
@@ -114,6 +121,12 @@ Proved, for any marks and any number of judges, surfers and waves:
   between them.
 - The report has a note for each wave with a missing mark, which gives the jersey, the wave and the
   stand-in. It ends "the average of only two judges" just when the wave had two marks.
+- With a limit, a surfer is ranked on just their first waves, up to that many, and on all of their
+  interferences. One more wave for a surfer who has reached it changes nobody's total, place, status
+  or needed score.
+- Every wave has its score in its surfer's line of the list of waves, and the report has a note for
+  each one that's over the limit.
+- Neither a row nor the announcer asks a surfer for more waves than they have left.
 - A higher total always ranks higher, and the countback decides only between equal totals. A
   disqualified surfer ranks below everyone who isn't.
 - Each surfer has one row, worked out from their own waves and interferences against everyone else's.
@@ -148,19 +161,22 @@ Proved, for any marks and any number of judges, surfers and waves:
   With `--announce`, a blank line and the announcer's section follow it, and without, nothing does.
 
 The proofs are about calls that return, so they don't rule out a crash. They stop at the reader on one
-side, and on the other at the text of each row's cells and of those notes, and at the places and figures
-that go into the announcer's lines. These are only tested:
+side, and on the other at the text of each row's cells and of the notes on missing marks, and at the
+places and figures that go into the announcer's lines. These are only tested:
 
-- **Reading the file:** splitting it into lines and words, reading each number, giving each wave and
-  interference to the right surfer, and finding every other mistake and its line. Generated heats get
-  a wrong or repeated line, or invisible characters, and damaged files mustn't cause a crash.
+- **Reading the file:** splitting it into lines and words, reading each number and the limit, giving
+  each wave and interference to the right surfer in the file's order, and finding every other mistake
+  and its line. Generated heats get a wrong or repeated line, or invisible characters, and damaged
+  files mustn't cause a crash.
 - **That a good file gets its results,** with exit code 0, and the codes for other failures.
 - **The rest of the report:** putting the rows into a table, the heading, the names, the words "tied
-  at the cut" and "disqualified", the list of waves, the other notes, the count of missing marks in a
-  note, and the order of the notes and of tied surfers.
+  at the cut" and "disqualified", putting the waves into a table, the other notes, the count of missing
+  marks in a note, the wording of the note on a wave over the limit and that no other wave gets it, and
+  the order of the notes and of tied surfers.
 - **The wording of the announcer's lines:** the jersey, the ordinal, `(to advance)` and the text of each
   figure. So is their speed: six surfers with fifteen waves and 13 judges have to take under a second.
 - **All of it together.** For generated heats, every word and number that's printed is compared with a
   separate slow model, which tries every pair of scores for the announcer's totals. They have up to 5
   surfers and 13 judges, with uneven and missing marks, and interferences anywhere among the waves.
-  Titles, the alignment of columns and ordinals past 4th have only fixed cases.
+  Some have a limit of 2 to 5, anywhere in the file. Titles, the alignment of columns and ordinals past
+  4th have only fixed cases.

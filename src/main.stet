@@ -15,7 +15,7 @@ import ./report { report }
 //   judges 5                   3 or more
 //   advance 2                  how many surfers go through
 //   penalty halve              or remove, for an offender's second-best wave
-//   limit 10                   if only each surfer's first 10 waves count: 2 or more
+//   limit 10                   2 or more, if only each surfer's first waves count
 //   surfer Red Ana Souza       a jersey, and a name if you like
 //   wave Red 7 7.5 - 8 7.5     a mark from each judge, or - if it's missing
 //   interference Red           a second one disqualifies
