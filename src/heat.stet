@@ -46,14 +46,9 @@ pub proof fn the_next_wave_goes_on_the_card(
   require identical(after.waves, before.waves + [wave]), after.interferences == before.interferences
   claim identical(after.card(rules), before.card(rules).with_wave(wave.score))
 
-  earlier = before.waves.map(each => each.score)
-  scores = after.waves.map(each => each.score)
-  prove identical(scores, earlier + [wave.score])
-  if rules.limit is some(most) and earlier.size >= most {
-    prove identical(scores[..most], earlier[..most])
+  // Past the limit, both cards are made of the same first waves.
+  if rules.limit is some(most) and before.waves.size >= most {
     prove is_permutation(after.card(rules).waves, before.card(rules).waves)
-  } else {
-    prove is_permutation(after.card(rules).waves, before.card(rules).waves + [wave.score])
   }
 
   cards.order_of_waves_is_ignored(after.card(rules), before.card(rules).with_wave(wave.score))

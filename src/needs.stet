@@ -38,12 +38,6 @@ pub fn needed_score(card: Card, rivals: [Card], places: Places, judges: PanelSiz
   for hundredths in 0..=1000 {
     score: Score = Points.units(hundredths)
     if is_possible(score, judges) and advances(card.with_wave(score), rivals, places) {
-      proof ranking.better_waves_never_hurt(
-        card.with_wave(10),
-        card.with_wave(score),
-        rivals,
-        places,
-      )
       return score
     }
   }
@@ -111,16 +105,13 @@ pub fn need_for(card: Card, rivals: [Card], place: Places, judges: PanelSize) ->
   claim if card.with_wave(10).with_wave(10) returns perfect {
     (result is :out_of_reach) == not advances(perfect, rivals, place)
   } by {
-    // Two perfect waves do at least as well as one, or as any other two.
+    // Two perfect waves do at least as well as one.
     ranking.better_waves_never_hurt(
       card.with_wave(10).with_wave(10),
       card.with_wave(10),
       rivals,
       place,
     )
-    if result is :two_waves(score, _) {
-      better_pairs_never_hurt(card, score, score, 10, 10, rivals, place)
-    }
   }
 
   // Two waves are asked for only if both would count.
@@ -223,6 +214,7 @@ fn total_above_every_miss(card: Card, rivals: [Card], place: Places, judges: Pan
   scores = possible_scores(judges)
   var above: Points = 0, misses = scores.size
   for at, first in scores {
+    // A second wave from `misses` up gets the place, with this first wave or any better one.
     invariant every later in at..scores.size, high in misses..scores.size {
       advances(card.with_wave(scores[later]).with_wave(scores[high]), rivals, place)
     }

@@ -151,9 +151,10 @@ pub proof fn a_wave_over_the_limit_changes_nothing(
     wave,
     before.rules,
   )
+
+  // The rider's card is as it was, and so is everyone else's.
   prove identical(cards_of(after)[rider], cards_of(before)[rider])
   prove identical(cards_of(after).without(rider), cards_of(before).without(rider))
-  prove identical(cards_of(after), cards_of(before))
 }
 
 // A surfer who has used up their waves is never told that another would advance them.
