@@ -111,72 +111,85 @@ different jerseys: `Red` typed with a Cyrillic `е` can be entered as a second s
 
 ## What's proved, and what's tested
 
-Proved, for any marks and any number of judges, surfers and waves:
+The proofs hold for any marks, and any number of judges, surfers and waves. They cover the scoring, the
+ranking and the needed scores. Reading the file and laying out the results are mostly only tested, as
+the last list says. The proofs don't rule out a crash.
 
-- A wave's score, a stand-in mark and a total, with or without a penalty, follow the arithmetic above.
-  One interference brings the penalty, and a second disqualifies.
+### Proved
+
+**Waves and totals**
+
+- A wave's score, the stand-in for a missing mark, and a total follow the arithmetic above, with or
+  without a penalty. One interference brings the penalty, and a second disqualifies.
+- A wave's marks are accepted just when each judge has a mark or a `-`, and more than half have marks.
 - If a wave has three marks or more, no one judge can take its score outside the range of the other
-  judges' marks, even when some are missing.
-- A wave with fewer is accepted only if it has two marks of three. It scores its stand-in, which lies
-  between them.
-- The report has a note for each wave with a missing mark, which gives the jersey, the wave and the
-  stand-in. It ends "the average of only two judges" just when the wave had two marks.
-- With a limit, a surfer is ranked on just their first waves, up to that many, and on all of their
-  interferences. One more wave for a surfer who has reached it changes nobody's total, place, status
-  or needed score.
-- Every wave has its score in its surfer's line of the list of waves, and the report has a note for
-  each one that's over the limit.
-- Neither a row nor the announcer asks a surfer for more waves than they have left.
-- A higher total always ranks higher, and the countback decides only between equal totals. A
-  disqualified surfer ranks below everyone who isn't.
+  judges' marks. A wave with fewer is accepted only with two marks of three, and scores between them.
+- The report has a note for each wave with a missing mark. It gives the jersey, the wave and the
+  stand-in that was used, and ends "the average of only two judges" just when the wave had two marks.
+
+**The standings**
+
 - Each surfer has one row, worked out from their own waves and interferences against everyone else's.
   Nobody's row is below that of a surfer whom they beat.
-- A place is one more than the number of surfers ahead. Unless the surfer is disqualified, it's marked
-  "(tie)" just when a rival is level on every wave, and they're "advancing" just when there's room
-  for them and everyone level with them.
-- No more rows say "advancing" than there are places. A penalty never gives the offender a better
-  place, or helps them advance.
-- The text of a row's total, best wave and second wave reads back as the very numbers that were
-  ranked, and its status has the needed score that was found. A wave that wasn't ridden shows `-`, as
-  do all of a disqualified surfer's numbers.
-- If a surfer who isn't advancing gets one more wave, with any marks, even just two, and nothing else
-  changes, their new row says "advancing" just when that wave reached the needed score. There's no
-  needed score just when a perfect 10 wouldn't do.
-- Some set of marks gives exactly the needed score, on any panel of up to 2^48 judges.
-- A wave's marks are accepted just when each judge has a mark or a `-`, and more than half have marks.
-  The stand-in that's recorded for the wave's note is the one that went into its score.
-- The announcer's section has each surfer's lines, in the order of the standings, and no others. A
-  surfer who is neither disqualified nor in the lead has one for each place that they don't have, from
-  the nearest up to 1st.
+- A higher total always ranks higher, and the countback decides only between equal totals. A
+  disqualified surfer ranks below everyone who isn't.
+- A place is one more than the number of surfers ahead. It's marked "(tie)" just when a rival is level
+  on every wave that counts, after penalties.
+- A surfer is "advancing" just when they aren't disqualified, and there's room for them and everyone
+  tied with them. No more surfers are advancing than there are places.
+- A penalty never gives the offender a better place, or helps them advance.
+- A row shows the very total, best wave and second wave that were ranked, and the needed score that was
+  found. It shows `-` for a wave that wasn't ridden, and for all of a disqualified surfer's numbers.
+
+**Needed scores,** if nothing else in the heat changes
+
+- A surfer's next wave advances them just when it reaches their needed score, even if marks are missing.
+  They're told "no single wave is enough" just when a 10 wouldn't do.
+- The judges can give exactly the needed score, on any panel of up to 2^48.
+
+**The limit**
+
+- A surfer is ranked on just their first waves, up to the limit, and on all of their interferences. A
+  wave over the limit changes nobody's total, place, status or needed score.
+- Neither the standings nor the announcer asks a surfer for more waves than they have left.
+- Every wave has its score in its surfer's line of waves, and the report has a note for each one that's
+  over the limit. That the report includes those lines is only tested. So is all that the note says,
+  including which surfer and wave it names.
+
+**The announcer**
+
+- Surfers come in the order of the standings. One who is neither disqualified nor in the lead gets a
+  line for each place that they don't have, from the nearest up to 1st. There are no extra lines.
 - The score for one wave, the score for two and the total are each the lowest that's sure to get the
-  place, among those that the panel can give. That holds for any marks on the next waves. Two waves are
-  asked for only when one 10 wouldn't do, none are enough just when two 10s wouldn't, and the total is
-  left out just when none is sure.
-- The lines agree with the rows. A surfer is in the lead just when they're alone in 1st, and is
-  disqualified just when their row is. Anyone else has a line for every place above theirs, and for
-  their own just when it's tied. They have one for the last place that goes through just when they
-  aren't advancing, and it asks for one wave just when their row does, with the same score.
-- If the reader finds a mistake, the command prints no results and exits with 1. If it gets past its
-  options and exits with 0, the reader was given the whole input, and the whole report was printed.
-  With `--announce`, a blank line and the announcer's section follow it, and without, nothing does.
+  place, among those that the panel can give. The total is left out just when none is sure.
+- Two waves are asked for only when one 10 wouldn't do. No two waves are enough just when two more 10s
+  wouldn't get the place.
+- The announcer agrees with the standings on who is alone in the lead, who is disqualified, which
+  places each surfer has still to get, and what one wave has to score to advance them.
 
-The proofs are about calls that return, so they don't rule out a crash. They stop at the reader on one
-side, and on the other at the text of each row's cells and of the notes on missing marks, and at the
-places and figures that go into the announcer's lines. These are only tested:
+**The command**
 
-- **Reading the file:** splitting it into lines and words, reading each number and the limit, giving
-  each wave and interference to the right surfer in the file's order, and finding every other mistake
-  and its line. Generated heats get a wrong or repeated line, or invisible characters, and damaged
-  files mustn't cause a crash.
+- If it finds a mistake in the file, it prints no results and exits with 1.
+- If it exits with 0, it has read all of its input and printed the whole report, unless it was only
+  asked for help. The announcer's section follows the report just when `--announce` is given.
+
+### Only tested
+
+- **Reading the file:** opening the one that was named, and splitting it into lines and words. Deciding
+  what is a mark, and reading each number and rule, including the limit. Giving each wave and
+  interference to the right surfer, in the file's order. Finding every other mistake, and its line.
+  The tests give heats wrong or repeated lines, invisible characters and random damage.
 - **That a good file gets its results,** with exit code 0, and the codes for other failures.
-- **The rest of the report:** putting the rows into a table, the heading, the names, the words "tied
-  at the cut" and "disqualified", putting the waves into a table, the other notes, the count of missing
-  marks in a note, the wording of the note on a wave over the limit and that no other wave gets it, and
-  the order of the notes and of tied surfers.
-- **The wording of the announcer's lines:** the jersey, the ordinal, `(to advance)` and the text of each
-  figure. So is their speed: six surfers with fifteen waves and 13 judges have to take under a second.
+- **Laying out the report:** that it has the heading, the standings and the list of waves, with every
+  row in its place. Also the names, the words "tied at the cut" and "disqualified", and the order of
+  tied surfers.
+- **The rest of the notes:** those on countbacks and interferences, the count of missing marks, the
+  order of the notes, and that no wave gets a note that it shouldn't.
+- **Putting the announcer's answers into words.** The proofs cover what each line has to say, but none
+  of its text, not even the jersey, the place or the figures.
+- **The announcer's speed:** six surfers with fifteen waves and 13 judges have to take under a second.
 - **All of it together.** For generated heats, every word and number that's printed is compared with a
   separate slow model, which tries every pair of scores for the announcer's totals. They have up to 5
   surfers and 13 judges, with uneven and missing marks, and interferences anywhere among the waves.
-  Some have a limit of 2 to 5, anywhere in the file. Titles, the alignment of columns and ordinals past
-  4th have only fixed cases.
+  Some have a limit of 2 to 5, anywhere in the file. Titles, the alignment of columns and places past
+  4th in the announcer's lines have only fixed cases.
