@@ -142,6 +142,28 @@ test "a wrong limit, a second one, or a mistake in a wave over it gives no resul
   })
 }
 
+test "a second heat below an untitled one gives no results" with scenarios {
+  file = """
+    judges 3
+    advance 1
+    penalty halve
+    surfer Red
+    surfer Blue
+    wave Red 7 7 7
+    wave Blue 6 6 6
+    heat Heat 2
+    surfer White
+    surfer Green
+    wave White 8 8 8
+    """
+  with_tool(() => {
+    expect run_command("", input: file) == CommandResult {
+      exit_code: 1,
+      stderr: "heatscore: line 8: the title comes before the surfers, and a file holds one heat\n",
+    }
+  })
+}
+
 test "a missing file, a wrong option and help" with scenarios {
   with_tool(() => {
     expect run_command("x")
