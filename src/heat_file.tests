@@ -262,6 +262,32 @@ test "no rule, title or surfer may be given again later" (event: Event) {
   }
 }
 
+const one_heat = "the title comes before the surfers, and a file holds one heat"
+
+test "a title may come anywhere above the surfers, and nowhere else" (event: Event) {
+  lines = event.lines()
+  untitled = parse(lines.join("\n"))
+  for at in 0..=lines.size {
+    file = (lines[..at] + ["heat Final"] + lines[at..]).join("\n")
+    if lines[..at].any(line => line.starts_with("surfer ")) {
+      expect complaint(file) == "line {at + 1}: {one_heat}"
+    } else {
+      expect parse(file) == Heat { ..untitled, title: "Final" }
+    }
+  }
+}
+
+test "two heats in a file are refused where the second begins" (first: Event, second: Event) {
+  above = [each("heat Heat 1", "# No title.")] + first.lines()
+
+  // The second heat has other jerseys and no rules of its own, so only its title gives it away.
+  below = Event { ..second, judges: first.judges }.lines()
+    .filter(line => line.contains(" J"))
+    .map(line => line.replace(" J", " K"))
+  file = "{above.join("\n")}\n{each("heat Heat 2", "HEAT")}\n{below.join("\n")}"
+  expect complaint(file) == "line {above.size + 1}: {one_heat}"
+}
+
 table Invisible    | text: Str {
   soft_hyphen      | "\u{AD}"
   zero_width_space | "\u{200B}"
