@@ -73,7 +73,7 @@ Add a line as each wave is judged, and run the command again.
 
 | Line | Meaning |
 |-|-|
-| `heat TITLE` | A title. It's optional. |
+| `heat TITLE` | A title. It's optional, and comes before the surfers. |
 | `judges N` | The size of the panel, 3 or more. It comes before the waves. |
 | `advance N` | How many surfers go through. |
 | `penalty halve` or `penalty remove` | What interference does to the offender's second-best wave. |
@@ -81,6 +81,9 @@ Add a line as each wave is judged, and run the command again.
 | `surfer JERSEY NAME` | A surfer, before their waves. The jersey is one word, and the name is optional. |
 | `wave JERSEY MARKS` | One mark for each judge, from 0 to 10 in tenths, or `-` if it's missing. |
 | `interference JERSEY` | One interference call. |
+
+A file holds one heat, so a `heat` line after any `surfer` line is a mistake. But a surfer may be
+entered late, so a second heat with no `heat` line can't be noticed, and is ranked with the first.
 
 Capitals and invisible characters don't make another jersey. But jerseys that only look alike are
 different jerseys: `Red` typed with a Cyrillic `е` can be entered as a second surfer, with no warning.

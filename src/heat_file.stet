@@ -22,6 +22,7 @@ type Problem =
   | malformed(Keyword)
   | repeated(Keyword)
   | missing(Keyword)
+  | title_after_surfers
   | repeated_jersey(Text)
   | unknown_jersey(Text)
   | wave_before_judges
@@ -41,6 +42,7 @@ pub fn Mistake.message(self) -> Text {
     :malformed(keyword) => "expected {keyword.usage}"
     :repeated(keyword) => "there's already a line that begins with `{keyword.name}`"
     :missing(keyword) => "the file needs the line {keyword.usage}"
+    :title_after_surfers => "the title comes before the surfers, and a file holds one heat"
     :repeated_jersey(jersey) => "there's already a surfer in `{jersey}`"
     :unknown_jersey(jersey) => "no earlier `surfer` line has the jersey `{jersey}`"
     :wave_before_judges => "the `judges` line has to come before the waves"
@@ -87,6 +89,7 @@ fn Draft.add_line(edit self, line: [u8]) {
   keyword = Keyword.from_name(words[0].lower_ascii()) else fail Problem.unknown_keyword(words[0])
   malformed = Problem.malformed(keyword)
   match (keyword, words[1..]) {
+    (:heat, _) if not @surfers.is_empty() => fail Problem.title_after_surfers
     (:heat, [_, ..]) => set_once(edit @title, typed[1..].join(" "), keyword)
     (:judges, [count]) => set_once(edit @judges, parse_judges(count) else fail malformed, keyword)
     (:advance, [count]) => set_once(edit @places, parse_places(count) else fail malformed, keyword)

@@ -2,6 +2,7 @@ import ./model { Event }
 import ./report { report }
 
 const start = "judges 5\nadvance 2\npenalty halve\nsurfer Red\n"
+const one_heat = "the title comes before the surfers, and a file holds one heat"
 
 fn complaint(input: [u8]) -> Text {
   _ = parse(input) catch mistake { return mistake.message() }
@@ -135,7 +136,7 @@ test "jerseys that only look alike are different jerseys" {
 
 test "a title, a jersey and a name keep their joiners" {
   word = "علی\u{200C}رضا"
-  heat = parse("{start}heat {word}\nsurfer {word} {word}")
+  heat = parse("heat {word}\n{start}surfer {word} {word}")
   expect heat.title == word
   expect heat.surfers[1] == Surfer { jersey: word, name: word }
 }
@@ -256,13 +257,13 @@ test "a slip anywhere in a heat is pointed out by its line" (
 test "no rule, title or surfer may be given again later" (event: Event) {
   lines = event.lines()
   file = "heat Final\n{lines.join("\n")}\n"
-  for again in lines + ["heat Final"] {
+  expect complaint("heat Final\n{file}").starts_with("line 2: there's already a ")
+  expect complaint(file + "heat Final") == "line {lines.size + 2}: {one_heat}"
+  for again in lines {
     if again.starts_with("wave ") or again.starts_with("interference ") { continue }
     expect complaint(file + again).starts_with("line {lines.size + 2}: there's already a ")
   }
 }
-
-const one_heat = "the title comes before the surfers, and a file holds one heat"
 
 test "a title may come anywhere above the surfers, and nowhere else" (event: Event) {
   lines = event.lines()
@@ -321,4 +322,8 @@ test "files that look the same get the same results, or the same complaint" (
   }
 
   expect seen(lines) == seen(plain)
+
+  // A title is accepted only above the surfers, so the last line is tried first too.
+  end = plain.size - 1
+  expect seen(lines[end..] + lines[..end]) == seen(plain[end..] + plain[..end])
 }
