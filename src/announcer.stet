@@ -124,14 +124,13 @@ spec fn has_line_for(goal: Int, told: [Call]) -> Bool {
   any call in told { call is :chasing(place, _) and place == goal }
 }
 
-// Nobody is asked for more waves than they have left.
+// No line speaks of more waves than the surfer has left, whether or not they'd be enough.
 pub proof fn the_lines_keep_to_the_limit(surfer: Surfer, rivals: [Card], rules: Rules) {
   claim every call in calls(surfer.card(rules), rivals, rules.judges) {
     if rules.limit is some(most) and call is :chasing(_, need) {
       match need {
         :one_wave(_) => surfer.waves.size + 1 <= most
-        :two_waves(_, _) => surfer.waves.size + 2 <= most
-        :out_of_reach => true
+        :two_waves(_, _) | :out_of_reach => surfer.waves.size + 2 <= most
       }
     }
   }

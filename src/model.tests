@@ -119,6 +119,12 @@ fn Event.allowed(self, scores: [Int]) -> List<Int> {
   allowed
 }
 
+// Whether the surfer at `at` may ride `more` waves that count.
+fn Event.may_ride(self, at: Int, more: Int) -> Bool {
+  limit = @limit else return true
+  @waves(at).size + more <= limit.waves
+}
+
 // What the surfer's waves count for, with the best first and the penalized one second.
 fn Event.counted(self, at: Int, scores: [Int]) -> List<Int> {
   var waves = @allowed(scores).sorted().reversed()
@@ -226,7 +232,8 @@ fn Event.standings_line(self, outcome: Outcome) -> Text {
   tie = if outcome.is_tied { " (tie)" } else { "" }
   best = outcome.counted.get(0).map(wave => points(wave)) else "-"
   second = outcome.counted.get(1).map(wave => points(wave)) else "-"
-  need = outcome.needed.map(score => "needs {points(score)}") else "no single wave is enough"
+  hopeless = if @may_ride(at, 1) { "no single wave is enough" } else { "no waves left" }
+  need = outcome.needed.map(score => "needs {points(score)}") else hopeless
   status: Text = if outcome.advances {
     "advancing"
   } else if outcome.place <= @advance {
@@ -302,8 +309,18 @@ fn Event.calls(self, keys: [List<Int>], at: Int) -> List<Text> {
   for place in reverse 1..now {
     goal = ["1st", "2nd", "3rd", "4th"][place - 1]
     start = if place == @advance { "for {goal} (to advance)" } else { "for {goal}" }
+    if not @may_ride(at, 1) {
+      calls.push("{start}, no waves left")
+      continue
+    }
+
     if panel.first_where(x => @prospect(keys, at, ridden + [x]).place <= place) is some(once) {
       calls.push("{start}, needs {points(once)}")
+      continue
+    }
+
+    if not @may_ride(at, 2) {
+      calls.push("{start}, one wave left, and a 10 isn't enough")
       continue
     }
 

@@ -3,7 +3,8 @@
 import unicode
 import ./cards { Penalty, WaveLimit, is_over_limit }
 import ./heat { Heat, Rules, StandIn, Surfer }
-import ./results { Row, tabulate }
+import ./ranking { advances }
+import ./results { Row, cards_of, is_row_of, tabulate }
 import ./scoring { PanelSize, Points }
 
 pub fn report(heat: Heat) -> Text {
@@ -113,6 +114,20 @@ fn status(row: Row) -> Text {
     :trailing => need
     :disqualified => "disqualified"
   }
+}
+
+// A surfer who has a place to chase is told that they have no waves left just when that's so.
+// They're told that no wave is enough just when they may ride one, and a 10 wouldn't do.
+pub proof fn the_status_keeps_to_the_limit(heat: Heat, at: Size, row: Row) {
+  require at < heat.surfers.size, is_row_of(row, heat, at)
+
+  spec is_chasing = row.standing.status is :tied_for_last_place | :trailing
+  spec is_used_up = heat.rules.limit is some(most) and row.surfer.waves.size >= most
+  claim status(row).ends_with("no waves left") == (is_chasing and is_used_up)
+  claim status(row).ends_with("no single wave is enough")
+    == (is_chasing
+      and not is_used_up
+      and not advances(row.card.with_wave(10), cards_of(heat).without(at), heat.rules.places))
 }
 
 fn waves(rows: [Row]) -> Text {
