@@ -14,15 +14,17 @@ None.
 4. No more of us are told that we're advancing than there are places.
 5. If I get the score that the standings say I need, or more, I advance. If I get less, I don't.
    That holds however many judges marked the wave.
-6. I'm told that no wave is enough only when even a perfect 10 wouldn't do it.
+6. I'm told that one wave isn't enough only when I'm allowed one, and even a perfect 10 wouldn't do it.
 7. A mistake in the file is pointed out, and never turns into a result.
 8. If my next waves are what the announcer says I need for a place, or better, I get that place, and
    no lower figure that the panel can give would be sure to.
-9. I'm told that no two waves are enough only when even two perfect 10s wouldn't do it.
+9. I'm told that no two waves are enough only when I'm allowed two, and even two perfect 10s wouldn't
+   do it.
 10. The announcer's lines never disagree with the standings above them.
 11. If the heat has a limit, only my first waves count, up to that many. A wave over the limit never
     changes anyone's total or place.
 12. Every wave over the limit is still shown, and the report says that it doesn't count.
+13. I'm told "no waves left" only when I've reached the limit.
 
 ## Other rules
 - A wave is accepted whenever more than half of the judges marked it. Otherwise the complaint says
@@ -51,9 +53,8 @@ None.
 - A disqualified surfer is listed last with no place, and doesn't advance even into an empty place.
   Anyone else may advance without riding a wave, if there's room.
 - Tied surfers are listed in the file's order, and the next place is skipped, as in 1, 2, 2, 4.
-- Nobody is asked for a wave that would be over the limit, as that would break rules 5 and 8. With no
-  waves left, a surfer who isn't advancing is told "no single wave is enough". The announcer says "no
-  two waves are enough" for any place that the waves they have left can't get.
+- Nobody is asked for a wave that would be over the limit, as that would break rules 5 and 8.
+- A surfer with no waves left is still "advancing", "in the lead" or "disqualified" if that's so.
 - The announcer's total is the best two of a surfer's waves that count, old and new. So when a new
   wave and an old one could match a rival's total and lose the countback, matching it isn't sure.
 - A surfer who is already advancing has no `(to advance)` line, so nobody has one if there's room for

@@ -47,12 +47,13 @@ Surfers come in the order of the standings, and their places from the nearest up
 lead have 3rd, but not 2nd or 1st. A disqualified surfer gets only `disqualified`, and is in nobody's
 way. Penalties and countbacks apply to the new waves too. A line gives the first of these that applies:
 
-1. **`needs 8.47`** is the lowest score that this panel can give which would get the place in one wave.
-2. **`needs two waves of 6.27`** is the lowest that would get it if both of the next two scored that.
-3. **`no two waves are enough`**, even two 10s. A wave over the limit gains nothing, so a surfer with
-   one wave left is never asked for two, and one with none left gets this for every place.
+1. **`no waves left`**, for a surfer who has reached or passed the limit.
+2. **`needs 8.47`** is the lowest score that this panel can give which would get the place in one wave.
+3. **`one wave left, and a 10 isn't enough`**, for a surfer who is one wave short of the limit.
+4. **`needs two waves of 6.27`** is the lowest that would get it if both of the next two scored that.
+5. **`no two waves are enough`**, even two 10s.
 
-The total in the second form is as the standings would show it, after any penalty. It's the lowest
+The total for two waves is as the standings would show it, after any penalty. It's the lowest
 *sure* one: some two scores from this panel give exactly that, and every two that give that or more get
 the place. Against 9.00 and 6.00, a 10 and a 5 would win the countback, but two 7.50s wouldn't, so five
 judges make it 15.03. If no total is sure, the line ends after the score.
@@ -110,7 +111,7 @@ different jerseys: `Red` typed with a Cyrillic `е` can be entered as a second s
   they're "tied at the cut".
 - **The needed score** is the lowest that this panel can give which would advance the surfer
   outright, if nobody else scores. Five judges can give 6.50 or 6.53, so nobody is told 6.51.
-  A surfer who has reached the limit has none, and is told "no single wave is enough".
+  A surfer who has reached the limit has none, and is told "no waves left".
 
 ## What's proved, and what's tested
 
@@ -147,7 +148,8 @@ the last list says. The proofs don't rule out a crash.
 **Needed scores,** if nothing else in the heat changes
 
 - A surfer's next wave advances them just when it reaches their needed score, even if marks are missing.
-  They're told "no single wave is enough" just when a 10 wouldn't do.
+  One who is neither advancing nor disqualified is told "no single wave is enough" just when they may
+  ride another and a 10 wouldn't do, and "no waves left" just when they've reached the limit.
 - The judges can give exactly the needed score, on any panel of up to 2^48.
 
 **The limit**
@@ -165,8 +167,10 @@ the last list says. The proofs don't rule out a crash.
   line for each place that they don't have, from the nearest up to 1st. There are no extra lines.
 - The score for one wave, the score for two and the total are each the lowest that's sure to get the
   place, among those that the panel can give. The total is left out just when none is sure.
-- Two waves are asked for only when one 10 wouldn't do. No two waves are enough just when two more 10s
-  wouldn't get the place.
+- Two waves are asked for only when one 10 wouldn't do. No two waves are enough just when the surfer may
+  ride two, and two more 10s wouldn't get the place.
+- A line for a place says that there are no waves left just when the surfer has reached the limit. It
+  says that there's one left just when that's so, and a 10 wouldn't get the place.
 - The announcer agrees with the standings on who is alone in the lead, who is disqualified, which
   places each surfer has still to get, and what one wave has to score to advance them.
 

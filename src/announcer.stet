@@ -107,6 +107,8 @@ fn wording(need: Need) -> Text {
       "needs two waves of {score}, or any two that bring the total to {total}"
     :two_waves(score, none) => "needs two waves of {score}"
     :out_of_reach => "no two waves are enough"
+    :last_wave_falls_short => "one wave left, and a 10 isn't enough"
+    :no_waves_left => "no waves left"
   }
 }
 
@@ -124,13 +126,18 @@ spec fn has_line_for(goal: Int, told: [Call]) -> Bool {
   any call in told { call is :chasing(place, _) and place == goal }
 }
 
-// No line speaks of more waves than the surfer has left, whether or not they'd be enough.
+// No line speaks of more waves than the surfer has left, whether or not they'd be enough. One that
+// says how many are left is right.
 pub proof fn the_lines_keep_to_the_limit(surfer: Surfer, rivals: [Card], rules: Rules) {
   claim every call in calls(surfer.card(rules), rivals, rules.judges) {
-    if rules.limit is some(most) and call is :chasing(_, need) {
+    if call is :chasing(_, need) {
       match need {
-        :one_wave(_) => surfer.waves.size + 1 <= most
-        :two_waves(_, _) | :out_of_reach => surfer.waves.size + 2 <= most
+        :one_wave(_) => if rules.limit is some(most) { surfer.waves.size + 1 <= most }
+        :two_waves(_, _) | :out_of_reach => if rules.limit is some(most) {
+          surfer.waves.size + 2 <= most
+        }
+        :last_wave_falls_short => rules.limit is some(most) and surfer.waves.size + 1 == most
+        :no_waves_left => rules.limit is some(most) and surfer.waves.size >= most
       }
     }
   }

@@ -165,13 +165,20 @@ test "nobody is asked for more waves than they have left" {
     """
   expect announced(file) == [
     "Red: in the lead.",
-    "Blue: for 1st (to advance), no two waves are enough.",
+    "Blue: for 1st (to advance), no waves left.",
     "White: for 2nd, needs 9.00.",
-    "White: for 1st (to advance), no two waves are enough.",
+    "White: for 1st (to advance), one wave left, and a 10 isn't enough.",
     "Green: for 3rd, needs 3.10.",
     "Green: for 2nd, needs two waves of 6.10, or any two that bring the total to 12.10.",
     "Green: for 1st (to advance), needs two waves of 7.10, or any two that bring the total to 14.10.",
   ]
+}
+
+test "a surfer with no waves left may still lead, advance or be disqualified" {
+  rules = "judges 3\nadvance 2\npenalty halve\nlimit 2\nsurfer A\nsurfer B\nsurfer C\n"
+  twice = "wave A 7 7 7\nwave B 6 6 6\nwave C 9 9 9\ninterference C\n".repeat(2)
+  expect announced(rules + twice)
+    == ["A: in the lead.", "B: for 1st, no waves left.", "C: disqualified."]
 }
 
 test "places are English ordinals" {
@@ -220,7 +227,7 @@ test "adding the announced waves to the file gets the place, and the next score 
       (score, count) = match need {
         :one_wave(once) => (once, 1)
         :two_waves(twice, _) => (twice, 2)
-        :out_of_reach => {
+        :out_of_reach | :last_wave_falls_short | :no_waves_left => {
           expect not has_place_after(event, row.surfer.jersey, place, 10, 2)
           continue
         }

@@ -44,6 +44,8 @@ pub fn Card.new(scores: [Score], sanction: Sanction, limit: WaveLimit? = none) -
 // Whether the surfer's next wave would be over the limit.
 pub fn Card.is_full(self) -> Bool { is_over_limit(@waves.size, @limit) }
 
+pub fn Card.has_one_wave_left(self) -> Bool { @limit == @waves.size + 1 }
+
 // The card as it would be after one more wave.
 pub fn Card.with_wave(self, score: Score) -> Card {
   claim result.sanction == @sanction and result.limit == @limit

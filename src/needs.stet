@@ -96,14 +96,20 @@ pub proof fn order_of_rivals_is_ignored(
 }
 
 // What it would take for a surfer to get a place.
-pub type Need = one_wave(Score) | two_waves(score: Score, total: Points?) | out_of_reach
+pub type Need =
+  | one_wave(Score)
+  | two_waves(score: Score, total: Points?)
+  | out_of_reach           // They may ride two more waves, but even 10s wouldn't do.
+  | last_wave_falls_short  // They may ride just one more, and a 10 wouldn't do.
+  | no_waves_left
 
 // Asks for as few waves as would do. A surfer gets a place if they would advance with that many
 // going through.
 pub fn need_for(card: Card, rivals: [Card], place: Places, judges: PanelSize) -> Need {
   claim (result is :one_wave(_)) == advances(card.with_wave(10), rivals, place)
   claim if card.with_wave(10).with_wave(10) returns perfect {
-    (result is :out_of_reach) == not advances(perfect, rivals, place)
+    (result is :out_of_reach | :last_wave_falls_short | :no_waves_left)
+      == not advances(perfect, rivals, place)
   } by {
     // Two perfect waves do at least as well as one.
     ranking.better_waves_never_hurt(
@@ -114,8 +120,13 @@ pub fn need_for(card: Card, rivals: [Card], place: Places, judges: PanelSize) ->
     )
   }
 
-  // Two waves are asked for only if both would count.
-  claim if result is :two_waves(_, _) and card.limit is some(most) { card.waves.size + 2 <= most }
+  // The answer speaks of two waves only if both would count, and of fewer left only if that's so.
+  claim match result {
+    :one_wave(_) => true
+    :two_waves(_, _) | :out_of_reach => if card.limit is some(most) { card.waves.size + 2 <= most }
+    :last_wave_falls_short => card.limit == card.waves.size + 1
+    :no_waves_left => card.is_full()
+  }
 
   spec single = needed_score(card, rivals, place, judges)
   claim needed_score(card, rivals, place, judges) returns _
@@ -126,6 +137,8 @@ pub fn need_for(card: Card, rivals: [Card], place: Places, judges: PanelSize) ->
   }
 
   if needed_score(card, rivals, place, judges) is some(score) { return :one_wave(score) }
+  if card.is_full() { return :no_waves_left }
+  if card.has_one_wave_left() { return :last_wave_falls_short }
   score = needed_twice(card, rivals, place, judges) else return :out_of_reach
   :two_waves(score, sure_total(card, rivals, place, judges))
 }
@@ -325,7 +338,7 @@ pub proof fn the_announced_need_is_the_truth(
       and if total is some(sure) and after_two.total() >= sure {
         advances(after_two, rivals, place)
       }
-    :out_of_reach =>
+    :out_of_reach | :last_wave_falls_short | :no_waves_left =>
       not advances(after_one, rivals, place) and not advances(after_two, rivals, place)
   }
 

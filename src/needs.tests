@@ -90,11 +90,17 @@ test "a surfer with no waves left isn't asked for one" {
   card = Card.new([6.00, 5.00], :clean, limit: 2)
   rival = clean([6.00, each(5.00, 5.03)])
   expect to_pass(card, rival) is none
-  expect to_lead(card, rival) == :out_of_reach
+  expect to_lead(card, rival) == :no_waves_left
 }
 
 test "a surfer with one wave left is asked for one, but never for two" {
   expect to_lead(Card.new([6.00], :clean, limit: 2), clean([8.00, 8.00])) == :one_wave(10.00)
-  expect to_lead(Card.new([5.97], :clean, limit: 2), clean([8.00, 8.00])) == :out_of_reach
+  expect to_lead(Card.new([5.97], :clean, limit: 2), clean([8.00, 8.00])) == :last_wave_falls_short
   expect to_lead(Card.new([5.97], :clean, limit: 3), clean([8.00, 8.00])) == :two_waves(8.00, 16.00)
+}
+
+test "two waves are said not to be enough only to a surfer who may ride them" {
+  perfect = clean([10.00, 10.00])
+  expect to_lead(Card.new([], :clean, limit: each(2, Int.max_value())), perfect) == :out_of_reach
+  expect to_lead(Card.new([0.00], :clean, limit: 2), perfect) == :last_wave_falls_short
 }

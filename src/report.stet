@@ -103,17 +103,27 @@ fn status(row: Row) -> Text {
   claim if row.standing.status is :tied_for_last_place | :trailing {
     match row.needed {
       some(score) => result.ends_with("needs {score}")
+      none if row.card.is_full() => result.ends_with("no waves left")
       none => result.ends_with("no single wave is enough")
     }
   }
 
-  need = if row.needed is some(score) { "needs {score}" } else { "no single wave is enough" }
+  need: Text = match row.needed {
+    some(score) => "needs {score}"
+    none if row.card.is_full() => "no waves left"
+    none => "no single wave is enough"
+  }
+
   match row.standing.status {
     :advancing => "advancing"
     :tied_for_last_place => "tied at the cut, {need}"
     :trailing => need
     :disqualified => "disqualified"
   }
+}
+
+spec fn is_told(text: Str, words: Str) -> Bool {
+  text == words or text.bytes == "tied at the cut, ".bytes + words.bytes
 }
 
 // A surfer who has a place to chase is told that they have no waves left just when that's so.
@@ -123,8 +133,8 @@ pub proof fn the_status_keeps_to_the_limit(heat: Heat, at: Size, row: Row) {
 
   spec is_chasing = row.standing.status is :tied_for_last_place | :trailing
   spec is_used_up = heat.rules.limit is some(most) and row.surfer.waves.size >= most
-  claim status(row).ends_with("no waves left") == (is_chasing and is_used_up)
-  claim status(row).ends_with("no single wave is enough")
+  claim is_told(status(row), "no waves left") == (is_chasing and is_used_up)
+  claim is_told(status(row), "no single wave is enough")
     == (is_chasing
       and not is_used_up
       and not advances(row.card.with_wave(10), cards_of(heat).without(at), heat.rules.places))

@@ -368,7 +368,7 @@ test "the notes on waves over the limit come after a surfer's others" {
 test "a surfer with no waves left has no needed score, even in a tie" {
   rules = "judges 3\nadvance 1\npenalty halve\nlimit 3\nsurfer A\nsurfer B\n"
   expect lines_for(rules + "wave A 5 5 5\nwave B 5 5 5\n".repeat(2) + "wave A 0 0 0")[3..5] == [
-    "1 (tie)  A       10.00  5.00    5.00  tied at the cut, no single wave is enough",
+    "1 (tie)  A       10.00  5.00    5.00  tied at the cut, no waves left",
     "1 (tie)  B       10.00  5.00    5.00  tied at the cut, needs 0.10",
   ]
 }

@@ -44,9 +44,9 @@ fi
 # With a limit, they're still tied, but nobody has a wave left to settle it.
 echo 'limit 10' >> large.heat
 "$PROGRAM" --announce large.heat > out
-[ "$(grep -c '^1 (tie) .* tied at the cut, no single wave is enough$' out)" = 100 ]
+[ "$(grep -c '^1 (tie) .* tied at the cut, no waves left$' out)" = 100 ]
 [ "$(grep -c '^[0-9]*: wave [0-9]* is over the limit' out)" = 4000 ]
-[ "$(grep -c '^[0-9]*: for .*, no two waves are enough\.$' out)" = 9900 ]
+[ "$(grep -c '^[0-9]*: for .*, no waves left\.$' out)" = 9900 ]
 
 # The announcer is live, so six surfers with fifteen waves each get a second. Thirteen judges can give
 # every hundredth, and nobody here can gain a place in one wave, so every line takes the longest search.
