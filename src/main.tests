@@ -252,6 +252,57 @@ test "a second heat below an untitled one gives no results" with scenarios {
   })
 }
 
+const england = "\u{1F3F4}\u{E0067}\u{E0062}\u{E0065}\u{E006E}\u{E0067}\u{E007F}"
+const wales = "\u{1F3F4}\u{E0067}\u{E0062}\u{E0077}\u{E006C}\u{E0073}\u{E007F}"
+
+test "a wave for the flag of Wales doesn't go to England" with scenarios {
+  file = """
+    judges 3
+    advance 1
+    penalty halve
+    surfer {england} Ann
+    surfer Red Bo
+    wave Red 5 5 5
+    wave {wales} 9 9 9
+    """
+  with_tool(() => {
+    expect run_command("", input: file) == CommandResult {
+      exit_code: 1,
+      stderr: "heatscore: line 7: no earlier `surfer` line has the jersey `{wales}`\n",
+    }
+  })
+}
+
+test "England and Wales can be in the same heat" with scenarios {
+  file = """
+    judges 3
+    advance 1
+    penalty halve
+    surfer {england} Ann
+    surfer {wales} Cai
+    surfer Red Bo
+    wave Red\u{E0067} 5 5 5
+    wave {wales}\u{200B} 9 9 9
+    wave {england} 6 6 6
+    """
+  expected = """
+    3 judges. The winner advances. Interference halves the second-best wave.
+
+    Place  Surfer    Total  Best  Second  Status
+    1      Cai ({wales})   9.00  9.00       -  advancing
+    2      Ann ({england})   6.00  6.00       -  needs 3.10
+    3      Bo (Red)   5.00  5.00       -  needs 4.10
+
+    Waves, in the order ridden
+    {wales}    9.00
+    {england}    6.00
+    Red   5.00
+    """
+  with_tool(() => {
+    expect run_command("", input: file) == CommandResult { stdout: "{expected}\n" }
+  })
+}
+
 test "a missing file, a wrong option and help" with scenarios {
   with_tool(() => {
     expect run_command("x")
