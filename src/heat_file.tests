@@ -327,3 +327,64 @@ test "files that look the same get the same results, or the same complaint" (
   end = plain.size - 1
   expect seen(lines[end..] + lines[..end]) == seen(plain[end..] + plain[..end])
 }
+
+// If the spellings are one jersey, a wave and an interference for `other` go to the surfer in
+// `worn`, and nobody else may wear it. If not, they're refused until someone does, and go to them.
+fn expect_jerseys(worn: Str, other: Str, are_one: Bool) {
+  entered = "{start}surfer {worn}\n"
+  wave = "wave {other} 5 5 5 5 5\n"
+  call = "interference {other}\n"
+  idle = Surfer { jersey: worn, name: "" }
+  busy = Surfer { ..idle, waves: [Wave { score: 5.00 }], interferences: 1 }
+  red = Surfer { ..idle, jersey: "Red" }
+  if are_one {
+    expect parse(entered + wave + call).surfers == [red, busy]
+    expect complaint("{entered}surfer {other}").starts_with("line 6: there's already a surfer in ")
+  } else {
+    for line in [wave, call] {
+      expect complaint(entered + line).starts_with("line 6: no earlier `surfer` line has ")
+    }
+
+    expect parse("{entered}surfer {other}\n{wave}{call}").surfers
+      == [red, idle, Surfer { ..busy, jersey: other }]
+  }
+}
+
+// Each of these looks different from the rest. `tags` is its tag characters, written in ASCII.
+table Emblem | base: Str   | tags: Str {
+  letter     | "R"         | ""
+  white_flag | "\u{1F3F3}" | ""
+  black_flag | "\u{1F3F4}" | ""
+  england    | "\u{1F3F4}" | "gbeng\u{7F}"
+  scotland   | "\u{1F3F4}" | "gbsct\u{7F}"
+  wales      | "\u{1F3F4}" | "gbwls\u{7F}"
+  tokyo      | "\u{1F3F4}" | "jp13\u{7F}"
+  kanagawa   | "\u{1F3F4}" | "jp14\u{7F}"
+}
+
+data Pasted { emblem: Emblem, after: List<Invisible> }
+
+// An emblem as it was typed, with the invisible characters that came along.
+fn Pasted.text(self) -> Text {
+  var text: Text = @emblem.base
+  for byte in @emblem.tags.bytes { text.push_char(Char(0xE0000 + u32(byte))) }
+
+  // A stray tag right here would be part of a black flag, so something comes between them.
+  if @emblem.base == "\u{1F3F4}" and @after.first() == :tag { text.add("\u{200B}") }
+  text + @after.map(each => each.text).join("")
+}
+
+test "jerseys are one just when they show the same emblems, whatever was pasted with them" (
+  before: List<Pasted>,
+  first: Pasted,
+  after: List<Pasted>,
+  other: Emblem,
+) {
+  worn = (before + [first] + after).map(each => each.text()).join("")
+  for emblem in [first.emblem, other] {
+    emblems = before.map(each => each.emblem) + [emblem] + after.map(each => each.emblem)
+    clean = emblems.map(each => Pasted { emblem: each, after: [] }.text()).join("")
+    expect_jerseys(worn, clean, are_one: emblem == first.emblem)
+    expect_jerseys(clean, worn, are_one: emblem == first.emblem)
+  }
+}
