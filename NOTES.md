@@ -1,7 +1,9 @@
 # Notes
 
 ## Open questions about the spec
-None.
+- What is a flag with another invisible character between U+1F3F4 and its tags? Such characters should
+  make no difference, but the tags no longer directly follow the flag. For now a flag's tags are the
+  unbroken run of U+E0020 to U+E007F after it, so this one is the plain black flag.
 
 ## Rules that must always hold
 1. My wave's score is the average of its marks without one highest and one lowest, so no single
@@ -25,6 +27,7 @@ None.
     changes anyone's total or place.
 12. Every wave over the limit is still shown, and the report says that it doesn't count.
 13. I'm told "no waves left" only when I've reached the limit.
+14. A wave or an interference goes only to the surfer whose jersey it names.
 
 ## Other rules
 - A wave is accepted whenever more than half of the judges marked it. Otherwise the complaint says
@@ -44,7 +47,7 @@ None.
 - The file is UTF-8, with no control characters or text direction marks, apart from tabs, line
   endings, and form feeds at either end of a line.
 - Other invisible characters, such as a zero-width space or a byte-order mark, don't change what a
-  line means. Titles, jerseys and names are shown with theirs.
+  line means, unless they're a flag's tags. Titles, jerseys and names are shown with theirs.
 - Any kind of space separates words, even a no-break one.
 - A comment takes a whole line, so a title or a name may have a `#` in it.
 - A wave that wasn't ridden counts as 0.00, so a wave that scored 0.00 doesn't break a tie.

@@ -86,8 +86,13 @@ Add a line as each wave is judged, and run the command again.
 A file holds one heat, so a `heat` line after any `surfer` line is a mistake. But a surfer may be
 entered late, so a second heat with no `heat` line can't be noticed, and is ranked with the first.
 
-Capitals and invisible characters don't make another jersey. But jerseys that only look alike are
-different jerseys: `Red` typed with a Cyrillic `е` can be entered as a second surfer, with no warning.
+A wave or an interference goes to the surfer whose jersey it names.
+
+- **Invisible characters** don't make another jersey. But the tag characters that directly follow the
+  black flag, U+1F3F4, are part of it, so the emoji flags of England and Wales are two jerseys.
+- **Capitals** don't make another jersey.
+- **Jerseys that only look alike** are different jerseys: `Red` typed with a Cyrillic `е` can be entered
+  as a second surfer, with no warning.
 
 ## How it scores
 

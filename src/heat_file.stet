@@ -103,10 +103,15 @@ fn Draft.add_line(edit self, line: [u8]) {
   }
 }
 
+const black_flag = '\u{1F3F4}'
+
+// The tags that directly follow a black flag can be seen, since they turn it into another flag,
+// such as that of Wales.
 fn visible(word: Str) -> Text {
-  var text = ""
+  var text = "", is_in_flag = false
   for c in word.chars {
-    if not unicode.is_default_ignorable(c) { text.push_char(c) }
+    is_in_flag = c == black_flag or (is_in_flag and c is '\u{E0020}'..='\u{E007F}')
+    if is_in_flag or not unicode.is_default_ignorable(c) { text.push_char(c) }
   }
 
   text

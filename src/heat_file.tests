@@ -388,3 +388,11 @@ test "jerseys are one just when they show the same emblems, whatever was pasted 
     expect_jerseys(clean, worn, are_one: emblem == first.emblem)
   }
 }
+
+test "a flag's tags end at the first character that isn't one" {
+  wales = Pasted { emblem: :wales, after: [] }.text()
+  broken = wales.replace("\u{1F3F4}", "\u{1F3F4}{each("\u{200B}", "\u{FE0F}")}")
+  expect_jerseys(wales, broken, are_one: false)
+  expect_jerseys("\u{1F3F4}", broken, are_one: true)
+  expect_jerseys(wales, "{wales}\u{E0067}", are_one: false)
+}
