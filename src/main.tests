@@ -303,6 +303,48 @@ test "England and Wales can be in the same heat" with scenarios {
   })
 }
 
+test "a Turkish jersey matches its capitals" with scenarios {
+  file = """
+    judges 3
+    advance 1
+    penalty halve
+    heat Yarı final
+    surfer Kırmızı
+    wave KIRMIZI 5 5 5
+    surfer YEŞİL
+    wave yeşil 4 4 4
+    wave yeşil 3 3 3
+    interference Yeşil
+    """
+  expected = """
+    Yarı final
+    3 judges. The winner advances. Interference halves the second-best wave.
+
+    Place  Surfer   Total  Best  Second  Status
+    1      YEŞİL     5.50  4.00    1.50  advancing
+    2      Kırmızı   5.00  5.00       -  needs 0.50
+
+    Waves, in the order ridden
+    YEŞİL     4.00   3.00
+    Kırmızı   5.00
+
+    YEŞİL: interference halves the second-best wave, 3.00.
+    """
+  with_tool(() => {
+    expect run_command("", input: file) == CommandResult { stdout: "{expected}\n" }
+  })
+}
+
+test "a Turkish jersey in capitals isn't a second surfer" with scenarios {
+  input = "judges 3\nadvance 1\npenalty halve\nsurfer Kırmızı\nsurfer KIRMIZI\n"
+  with_tool(() => {
+    expect run_command("", input: input) == CommandResult {
+      exit_code: 1,
+      stderr: "heatscore: line 5: there's already a surfer in `KIRMIZI`\n",
+    }
+  })
+}
+
 test "a missing file, a wrong option and help" with scenarios {
   with_tool(() => {
     expect run_command("x")
