@@ -396,3 +396,67 @@ test "a flag's tags end at the first character that isn't one" {
   expect_jerseys("\u{1F3F4}", broken, are_one: true)
   expect_jerseys(wales, "{wales}\u{E0067}", are_one: false)
 }
+
+test "every letter is the same jersey as its capital and its small form" {
+  for code in 0..=0x1FFFF {  // No later character has capitals.
+    letter = Char.of(u32(code)) else continue
+    if not unicode.is_upper(letter) and not unicode.is_lower(letter) { continue }
+    worn = "{letter}"
+    for other in [unicode.upper(worn), unicode.lower(worn)] {
+      if other != worn { expect_jerseys(worn, other, are_one: true) }
+    }
+  }
+}
+
+// Ways to type a few letters. Those with the same `letter` are one.
+table Spelling  | text: Str  | letter: Str {
+  small_i       | "i"        | "i"
+  capital_i     | "I"        | "i"
+  dotless_i     | "ı"        | "i"
+  dotted_i      | "İ"        | "i"
+  i_and_its_dot | "i\u{307}" | "i"
+  small_j       | "j"        | "j"
+  small_z       | "z"        | "z"
+  capital_z     | "Z"        | "z"
+  dotted_z      | "Ż"        | "ż"
+  z_and_its_dot | "z\u{307}" | "ż"
+}
+
+// Unicode puts the accents that are below a letter before a dot above it, and the others after.
+table Accent | text: Str {
+  plain      | ""
+  acute      | "\u{301}"
+  diaeresis  | "\u{308}"
+  dot_below  | "\u{323}"
+  ogonek     | "\u{328}"
+}
+
+data Letter { spelling: Spelling, accent: Accent }
+
+fn spelled(letters: [Letter]) -> Text {
+  letters.map(each => each.spelling.text + each.accent.text).join("")
+}
+
+test "jerseys are one just when they have the same letters and accents" (
+  before: List<Letter>,
+  first: Letter,
+  after: List<Letter>,
+  accent: Accent,
+) {
+  worn = spelled(before + [first] + after)
+  for spelling in Spelling.all {
+    for other in [Letter { ..first, spelling }, Letter { spelling, accent }] {
+      are_one = spelling.letter == first.spelling.letter and other.accent == first.accent
+      typed = spelled(before + [other] + after)
+      expect_jerseys(unicode.nfc(worn), typed, are_one)
+      expect_jerseys(worn, unicode.nfd(typed), are_one)
+    }
+  }
+}
+
+test "other accents make another jersey, even where capitals drop them" {
+  expect_jerseys("Κόκκινο", "ΚΟΚΚΙΝΟ", are_one: false)
+  expect_jerseys("Κόκκινο", "ΚΌΚΚΙΝΟ", are_one: true)
+  expect_jerseys("yeşil", "YESİL", are_one: false)
+  expect_jerseys("í", "í\u{307}", are_one: false)  // This dot is on the accent.
+}
