@@ -41,7 +41,8 @@
 - Nobody who is tied across the cut is called advancing. Each is told the score that would settle it.
 - Jerseys that only look alike are different jerseys, so `Red` with a Cyrillic `е` is a second surfer.
   A symbol that's drawn blank, such as U+2800, is a jersey.
-- Keywords, penalties and jerseys match whatever their capitals.
+- Keywords, penalties and jerseys match whatever their capitals. Only in a jersey are `İ` and `ı` the
+  same as `i`. There, it makes no difference whether a dot or an accent is typed as its own character.
 - `judges`, `advance` and `penalty` have no defaults. Leaving one out or giving it twice is a
   mistake, and so is a heat with no surfers. Only the first mistake is reported.
 - The file is UTF-8, with no control characters or text direction marks, apart from tabs, line

@@ -90,7 +90,8 @@ A wave or an interference goes to the surfer whose jersey it names.
 
 - **Invisible characters** don't make another jersey. But the tag characters that directly follow the
   black flag, U+1F3F4, are part of it, so the emoji flags of England and Wales are two jerseys.
-- **Capitals** don't make another jersey.
+- **Capitals** don't make another jersey, and `I`, `i`, `İ` and `ı` are all one letter, so `KIRMIZI` is
+  `Kırmızı`. Other accents do make another, even where capitals drop them: `ΚΟΚΚΙΝΟ` isn't `Κόκκινο`.
 - **Jerseys that only look alike** are different jerseys: `Red` typed with a Cyrillic `е` can be entered
   as a second surfer, with no warning.
 

@@ -117,7 +117,26 @@ fn visible(word: Str) -> Text {
   text
 }
 
-fn jersey_key(jersey: Str) -> Text { unicode.name_key(visible(jersey)) }
+const dot_above = '\u{307}'
+
+// Turkish pairs I with ı and İ with i, so all four are one letter. Once its accents are split off,
+// İ is an i and a dot.
+fn jersey_key(jersey: Str) -> Text {
+  folded = unicode.name_key(visible(jersey))
+  if folded.is_ascii() { return folded }  // Most jerseys are, and this is run for every wave.
+
+  var key = "", is_on_i = false
+  for c in unicode.nfd(folded).chars {
+    if is_on_i and c == dot_above { continue }
+    is_on_i = c is 'i' | 'ı' or (is_on_i and goes_before_dot(c))
+    key.push_char(if c == 'ı' { 'i' } else { c })
+  }
+
+  key
+}
+
+// Whether this is an accent, such as a dot below, that Unicode puts between a letter and its dot.
+fn goes_before_dot(c: Char) -> Bool { unicode.nfd("{dot_above}{c}") == "{c}{dot_above}" }
 
 fn set_once<T>(edit setting: T?, take value: T, keyword: Keyword) {
   if setting is not none { fail Problem.repeated(keyword) }
