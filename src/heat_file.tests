@@ -460,3 +460,52 @@ test "other accents make another jersey, even where capitals drop them" {
   expect_jerseys("yeşil", "YESİL", are_one: false)
   expect_jerseys("í", "í\u{307}", are_one: false)  // This dot is on the accent.
 }
+
+// The control characters, line separators and direction marks that can be inside a line.
+const forbidden: [(u32, u32)] = [
+  (0x00, 0x08),
+  (0x0B, 0x1F),
+  (0x7F, 0x9F),
+  (0x061C, 0x061C),
+  (0x200E, 0x200F),
+  (0x2028, 0x202E),
+  (0x2066, 0x2069),
+]
+
+fn forbidden_chars() -> List<Char> {
+  var chars = List<Char>()
+  for (low, high) in forbidden {
+    for code in low..=high { chars.push(Char(code)) }
+  }
+
+  chars
+}
+
+test "a line's first forbidden character is given by its code, wherever it is" (
+  event: Event,
+  line: u8,
+  position: u8,
+  later: List<u8>,
+) {
+  chars = forbidden_chars()
+  lines = event.lines() + ["# A note."]
+  at = Int(line) % lines.size
+  inside = 1 + Int(position) % (lines[at].size - 1)
+  rest = later.map(pick => "{chars[Int(pick) % chars.size]}").join("") + lines[at][inside..]
+  for first in chars {
+    file = (lines[..at] + ["{lines[at][..inside]}{first}{rest}"] + lines[at + 1..]).join("\n")
+    code = Int(first).to_radix(16, 4).upper_ascii()
+    expect complaint(file)
+      == "line {at + 1}: the character U+{code} isn't allowed, and may be invisible"
+  }
+}
+
+test "a line is said not to be UTF-8 just when it isn't" (bytes: List<u8>) {
+  line = concat(["# ", each("", "\u{200F}"), bytes.filter(byte => byte != '\n')])
+  answer = complaint(concat([start, line]))
+  if line.utf8() is none {
+    expect answer == "line 5: it isn't UTF-8 text"
+  } else {
+    expect not answer.contains("UTF-8")
+  }
+}
