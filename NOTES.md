@@ -46,7 +46,8 @@
 - `judges`, `advance` and `penalty` have no defaults. Leaving one out or giving it twice is a
   mistake, and so is a heat with no surfers. Only the first mistake is reported.
 - The file is UTF-8, with no control characters or text direction marks, apart from tabs, line
-  endings, and form feeds at either end of a line.
+  endings, and form feeds at either end of a line. A line that has both such a character and bytes
+  that aren't UTF-8 is only told that it isn't UTF-8.
 - Other invisible characters, such as a zero-width space or a byte-order mark, don't change what a
   line means, unless they're a flag's tags. Titles, jerseys and names are shown with theirs.
 - Any kind of space separates words, even a no-break one.

@@ -83,6 +83,9 @@ Add a line as each wave is judged, and run the command again.
 | `wave JERSEY MARKS` | One mark for each judge, from 0 to 10 in tenths, or `-` if it's missing. |
 | `interference JERSEY` | One interference call. |
 
+The file is UTF-8. A control character other than a tab, or a text direction mark, is a mistake.
+Since it may be invisible, the complaint gives the code of the line's first one, such as `U+200F`.
+
 A file holds one heat, so a `heat` line after any `surfer` line is a mistake. But a surfer may be
 entered late, so a second heat with no `heat` line can't be noticed, and is ranked with the first.
 

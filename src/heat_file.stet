@@ -17,7 +17,8 @@ table Keyword  | usage: Str {
 }
 
 type Problem =
-  | not_text
+  | not_utf8
+  | forbidden_char(Char)
   | unknown_keyword(Text)
   | malformed(Keyword)
   | repeated(Keyword)
@@ -36,7 +37,9 @@ pub type Mistake { line_number: Int?, problem: Problem }
 pub fn Mistake.message(self) -> Text {
   place = if @line_number is some(number) { "line {number}: " } else { "" }
   place + match @problem {
-    :not_text => "it isn't UTF-8 text, or it has a control character"
+    :not_utf8 => "it isn't UTF-8 text"
+    :forbidden_char(c) =>
+      "the character U+{Int(c).hex(4).upper_ascii()} isn't allowed, and may be invisible"
     :unknown_keyword(word) =>
       "`{word}` isn't one of {Keyword.all.map(each => each.name).join(", ")}"
     :malformed(keyword) => "expected {keyword.usage}"
@@ -75,10 +78,12 @@ pub fn parse(input: [u8]) -> Heat {
 }
 
 fn Draft.add_line(edit self, line: [u8]) {
-  text = line.trim().utf8() else fail Problem.not_text
+  text = line.trim().utf8() else fail Problem.not_utf8
 
   // A control character could hide one line inside another, or garble the scorer's terminal.
-  if text.chars.any(c => c != '\t' and c.is_unsafe_to_print()) { fail Problem.not_text }
+  for c in text.chars {
+    if c != '\t' and c.is_unsafe_to_print() { fail Problem.forbidden_char(c) }
+  }
 
   // A line means what the scorer sees. Titles, jerseys and names are still shown as they were
   // typed, since some scripts and emoji need their invisible joiners.

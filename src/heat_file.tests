@@ -179,9 +179,13 @@ test "a line of the wrong shape is shown the right one" {
 test "a line that means nothing isn't skipped" {
   expect complaint_about("wav Red 5 5 5 5 5")
     == "line 5: `wav` isn't one of heat, judges, advance, penalty, surfer, wave, interference, limit"
-  not_text = "line 1: it isn't UTF-8 text, or it has a control character"
-  expect complaint([0xff]) == not_text
-  expect complaint(each("surfer \u{1b}[2J", "# note\rinterference Red")) == not_text
+  expect complaint([0xff]) == "line 1: it isn't UTF-8 text"
+  (line, code) = each(
+    ("surfer \u{1b}[2J", "001B"),
+    ("# note\rinterference Red", "000D"),
+    ("\u{C}#\t\u{10FE80}\r", "10FE80"),
+  )
+  expect complaint(line) == "line 1: the character U+{code} isn't allowed, and may be invisible"
 }
 
 type Gaps = Int where 0 <= it <= 4
