@@ -28,6 +28,9 @@ countbacks, and shows the lowest score that would advance each trailing surfer.
 It exits with 1 for a mistake in the file, and says which line. It exits with 2 for a wrong option or
 a file that it can't read, and with 3 if it can't write the results, or 141 if a pipe was closed.
 
+Some screens reorder a row that has right-to-left text, such as a Hebrew jersey, so that its numbers
+appear under the wrong headings.
+
 ## For the announcer
 
 With `--announce`, before or after the file, the report is followed by what each surfer needs for
@@ -60,7 +63,8 @@ judges make it 15.03. If no total is sure, the line ends after the score.
 
 ## The heat file
 
-Add a line as each wave is judged, and run the command again.
+Add a line as each wave is judged, and run the command again. A wave that's entered twice counts twice,
+with no warning.
 
     # Blank lines, and lines that begin with #, are ignored.
     heat Quarterfinal 2
@@ -193,8 +197,10 @@ the last list says. The proofs don't rule out a crash.
 
 - **Reading the file:** opening the one that was named, and splitting it into lines and words. Deciding
   what is a mark, and reading each number and rule, including the limit. Giving each wave and
-  interference to the right surfer, in the file's order. Finding every other mistake, and its line.
-  The tests give heats wrong or repeated lines, invisible characters and random damage.
+  interference to the right surfer, in the file's order, and deciding which jerseys are the same.
+  Finding every other mistake, and its line. The tests give heats wrong or repeated lines, a second
+  heat, invisible or forbidden characters and random damage. They try jerseys with flags, with accents
+  and with every letter that has a capital.
 - **That a good file gets its results,** with exit code 0, and the codes for other failures.
 - **Laying out the report:** that it has the heading, the standings and the list of waves, with every
   row in its place. Also the names, the words "tied at the cut" and "disqualified", and the order of

@@ -106,3 +106,8 @@ These aren't bugs, but each could hurt someone. All were tried.
    NOTES.md has this rule.
 6. **A blank symbol makes a second surfer.** `Red` and `Red` followed by U+2800 get a row each, and
    look the same. NOTES.md has this rule, and it's the same risk as the look-alike jerseys above.
+
+## Since these reviews
+
+Both bugs are fixed. So are three of the owner's questions: a surfer with no waves left, a second heat
+with a title, and the complaint about a direction mark. The owner settled the rest as built.
