@@ -38,7 +38,8 @@
   win a tie.
 - A needed score is one that the panel can give. With five judges, a surfer who has to beat 6.50 is
   told 6.53.
-- Nobody who is tied across the cut is called advancing. Each is told the score that would settle it.
+- Nobody who is tied across the cut is called advancing. Each is told the score that would settle it,
+  or why there's none.
 - Jerseys that only look alike are different jerseys, so `Red` with a Cyrillic `е` is a second surfer.
   A symbol that's drawn blank, such as U+2800, is a jersey.
 - Keywords, penalties and jerseys match whatever their capitals. Only in a jersey are `İ` and `ı` the
