@@ -1,4 +1,5 @@
 import ./heat_file
+import ./helpers { advances_after, heat_of, marks_adding_up_to, typed }
 import ./model { Event }
 
 // The lines below the section's title.
@@ -188,7 +189,7 @@ test "places are English ordinals" {
 }
 
 fn expect_the_models_lines(event: Event) {
-  text = announcement(heat_file.parse(event.lines().join("\n")))
+  text = announcement(heat_of(event))
   expect text == event.announced().join("\n") + "\n"
 }
 
@@ -204,38 +205,35 @@ test "every line matches the model on a small panel" (any_panel: Event, judges: 
   expect_the_models_lines(Event { ..any_panel, judges })
 }
 
-// Whether the standings call the surfer advancing once the file has `count` more waves of theirs
-// that each score `score`, if `place` surfers go through.
-fn has_place_after(event: Event, jersey: Str, place: Places, score: Score, count: Size) -> Bool {
-  kept = event.judges - 2
-  tenths = (score.units * kept + 5) / 10
-  marks = List.filled_by(kept, judge => model.written((tenths + judge) / kept)).join(" ")
-  lines = event.lines().filter(line => not line.starts_with("advance"))
-  file = "advance {place}\n{lines.join("\n")}" + "\nwave {jersey} 0 10 {marks}".repeat(count)
-  rows = tabulate(heat_file.parse(file))
-  rows.any(row => row.surfer.jersey == jersey and row.standing.status is :advancing)
+// Marks that give `score`, if the panel can give it.
+fn marks_scoring(score: Score, judges: PanelSize) -> Text {
+  // The kept marks add up to the score times their number, which the 5 rounds to the nearest tenth.
+  typed(marks_adding_up_to((score.units * (judges - 2) + 5) / 10, judges))
 }
 
 test "adding the announced waves to the file gets the place, and the next score down doesn't" (
   event: Event,
 ) {
-  rows = tabulate(heat_file.parse(event.lines().join("\n")))
+  rows = tabulate(heat_of(event))
   panel = scoring.possible_scores(event.judges)
   for at, row in rows {
     for call in calls(row.card, rivals_in(rows, at), event.judges) {
       :chasing(place, need) = call else continue
+
+      // To have a place is to be advancing when that many go through.
+      lines = event.lines().filter(line => not line.starts_with("advance")) + ["advance {place}"]
       (score, count) = match need {
         :one_wave(once) => (once, 1)
         :two_waves(twice, _) => (twice, 2)
         :out_of_reach | :last_wave_falls_short | :no_waves_left => {
-          expect not has_place_after(event, row.surfer.jersey, place, 10, 2)
+          expect not advances_after(lines, row.surfer.jersey, marks_scoring(10, event.judges), 2)
           continue
         }
       }
 
       lower = panel.last_where(each => each < score) else panic("a 0.00 changes nothing")
-      expect has_place_after(event, row.surfer.jersey, place, score, count)
-      expect not has_place_after(event, row.surfer.jersey, place, lower, count)
+      expect advances_after(lines, row.surfer.jersey, marks_scoring(score, event.judges), count)
+      expect not advances_after(lines, row.surfer.jersey, marks_scoring(lower, event.judges), count)
     }
   }
 }

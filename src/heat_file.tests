@@ -1,3 +1,4 @@
+import ./helpers { heat_from, heat_of, single_spaced, typed }
 import ./model { Event }
 import ./report { report }
 
@@ -197,7 +198,7 @@ test "no single judge can take a score outside the others' marks, however many a
   gaps: Gaps,
 ) {
   others = rest + [first]
-  marks = "{rogue} {others.map(mark => "{mark}").join(" ")}{" -".repeat(gaps)}"
+  marks = "{rogue} {typed(others)}{" -".repeat(gaps)}"
   rules = start.replace("judges 5", "judges {1 + others.size + gaps}")
   heat = parse("{rules}wave Red {marks}") catch _ {
     expect 1 + others.size + gaps < 3 or others.size < gaps
@@ -271,7 +272,7 @@ test "no rule, title or surfer may be given again later" (event: Event) {
 
 test "a title may come anywhere above the surfers, and nowhere else" (event: Event) {
   lines = event.lines()
-  untitled = parse(lines.join("\n"))
+  untitled = heat_of(event)
   for at in 0..=lines.size {
     file = (lines[..at] + ["heat Final"] + lines[at..]).join("\n")
     if lines[..at].any(line => line.starts_with("surfer ")) {
@@ -306,9 +307,9 @@ table Invisible    | text: Str {
 
 // The words that the scorer sees on each line of the results, or of the complaint.
 fn seen(lines: [Text]) -> List<Text> {
-  var text = report(parse(lines.join("\n"))) catch mistake { mistake.message() }
+  var text = report(heat_from(lines)) catch mistake { mistake.message() }
   for invisible in Invisible.all { text = text.replace(invisible.text, "") }
-  text.lines().map(line => line.words().list().join(" "))
+  single_spaced(text)
 }
 
 test "files that look the same get the same results, or the same complaint" (
@@ -451,9 +452,9 @@ test "jerseys are one just when they have the same letters and accents" (
   for spelling in Spelling.all {
     for other in [Letter { ..first, spelling }, Letter { spelling, accent }] {
       are_one = spelling.letter == first.spelling.letter and other.accent == first.accent
-      typed = spelled(before + [other] + after)
-      expect_jerseys(unicode.nfc(worn), typed, are_one)
-      expect_jerseys(worn, unicode.nfd(typed), are_one)
+      named = spelled(before + [other] + after)
+      expect_jerseys(unicode.nfc(worn), named, are_one)
+      expect_jerseys(worn, unicode.nfd(named), are_one)
     }
   }
 }

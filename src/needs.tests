@@ -1,4 +1,4 @@
-fn clean(scores: [Score]) -> Card { Card.new(scores, :clean) }
+import ./helpers { clean }
 
 // What it takes to pass one rival, with five judges.
 fn to_pass(card: Card, rival: Card) -> Score? { needed_score(card, [rival], 1, 5) }

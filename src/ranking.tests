@@ -1,6 +1,4 @@
-import ./scoring { Score }
-
-fn clean(scores: [Score]) -> Card { Card.new(scores, :clean) }
+import ./helpers { clean }
 
 fn are_tied(a: Card, b: Card) -> Bool { not is_ahead(a, b) and not is_ahead(b, a) }
 

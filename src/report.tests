@@ -1,4 +1,5 @@
 import ./heat_file
+import ./helpers { heat_of, single_spaced }
 import ./model { Event }
 import ./scoring { Mark, Tenths }
 
@@ -373,21 +374,19 @@ test "a surfer with no waves left has no needed score, even in a tie" {
   ]
 }
 
-// The fixed cases above check how the columns line up.
+// The fixed cases check how the columns line up.
 test "every word and number that's printed matches the model" (event: Event) {
-  printed = lines_for(event.lines().join("\n")).map(line => line.words().list().join(" "))
-  expect printed == event.printed()
+  expect single_spaced(report(heat_of(event))) == event.printed()
 }
 
 // Few generated heats have three judges, the only panel on which two marks are enough.
 test "every word and number matches the model on a panel of three" (any_panel: Event) {
   event = Event { ..any_panel, judges: 3 }
-  printed = lines_for(event.lines().join("\n")).map(line => line.words().list().join(" "))
-  expect printed == event.printed()
+  expect single_spaced(report(heat_of(event))) == event.printed()
 }
 
 test "each score can be worked out again from the judges' marks and the notes" (event: Event) {
-  printed = lines_for(event.lines().join("\n"))
+  printed = single_spaced(report(heat_of(event)))
   for outcome in event.outcomes() {
     jersey = model.jersey(outcome.at)
     for index, marks in event.waves(outcome.at) {

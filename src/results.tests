@@ -1,8 +1,8 @@
-import ./heat_file
+import ./helpers { advances_after, heat_from, heat_of, marks_adding_up_to, typed }
 import ./model { Event }
 
 test "a heat's results match the model" (event: Event) {
-  rows = tabulate(heat_file.parse(event.lines().join("\n")))
+  rows = tabulate(heat_of(event))
   outcomes = event.outcomes()
   expect rows.map(row => row.surfer.jersey) == outcomes.map(outcome => model.jersey(outcome.at))
 
@@ -26,52 +26,45 @@ test "a heat's results match the model" (event: Event) {
   }
 }
 
-// Whether the surfer advances after one more wave, whose kept marks add up to `tenths`.
-fn advances_after(event: Event, jersey: Str, tenths: Int) -> Bool {
-  kept = event.judges - 2
-  marks = List.filled_by(kept, judge => (tenths + judge) / kept)
-  advances_with(event, jersey, "0 10 {marks.map(mark => "{mark / 10}.{mark % 10}").join(" ")}")
-}
-
-fn advances_with(event: Event, jersey: Str, marks: Str) -> Bool {
-  rows = tabulate(heat_file.parse((event.lines() + ["wave {jersey} {marks}"]).join("\n")))
-  rows.any(row => row.surfer.jersey == jersey and row.standing.status is :advancing)
-}
-
 test "adding the needed wave to the file advances a surfer, and a tenth less doesn't" (
   event: Event,
 ) {
   kept = event.judges - 2
-  for row in tabulate(heat_file.parse(event.lines().join("\n"))) {
+  lines = event.lines()
+  for row in tabulate(heat_of(event)) {
     if row.standing.status is :advancing { continue }
-    if row.needed is some(needed) {
-      // The lowest sum of marks that rounds to the needed score.
-      tenths = ((2 * needed.units - 1) * kept).ceil_div(20)
-      expect advances_after(event, row.surfer.jersey, tenths)
-      expect not advances_after(event, row.surfer.jersey, tenths - 1)
-    } else {
-      expect not advances_after(event, row.surfer.jersey, 100 * kept)
+    jersey = row.surfer.jersey
+    needed = row.needed else {
+      expect not advances_after(lines, jersey, typed(marks_adding_up_to(100 * kept, event.judges)))
+      continue
     }
+
+    // The lowest sum of marks that rounds to the needed score.
+    tenths = ((2 * needed.units - 1) * kept).ceil_div(20)
+    expect advances_after(lines, jersey, typed(marks_adding_up_to(tenths, event.judges)))
+    expect not advances_after(lines, jersey, typed(marks_adding_up_to(tenths - 1, event.judges)))
   }
 }
 
-// Whether the surfer advances after one more wave, whose only two marks add up to `tenths`.
-fn advances_after_two_marks(event: Event, jersey: Str, tenths: Int) -> Bool {
+// Two marks that add up to `tenths`, and a missing one.
+fn two_marks_of_three(tenths: Int) -> Text {
   higher = min(tenths, 100)
-  advances_with(event, jersey, "{model.written(higher)} - {model.written(tenths - higher)}")
+  "{model.written(higher)} - {model.written(tenths - higher)}"
 }
 
 test "the needed score is as true for a wave that only two judges mark" (any_panel: Event) {
   event = Event { ..any_panel, judges: 3 }
-  for row in tabulate(heat_file.parse(event.lines().join("\n"))) {
+  lines = event.lines()
+  for row in tabulate(heat_of(event)) {
     if row.standing.status is :advancing { continue }
-    expect advances_after_two_marks(event, row.surfer.jersey, 200) == (row.needed is not none)
+    expect advances_after(lines, row.surfer.jersey, two_marks_of_three(200))
+      == (row.needed is not none)
     needed = row.needed else continue
 
     // The lowest sum of two marks whose average rounds up to the needed score.
     tenths = 2 * (needed.units / 10) - 1
-    expect advances_after_two_marks(event, row.surfer.jersey, tenths)
-    expect not advances_after_two_marks(event, row.surfer.jersey, tenths - 1)
+    expect advances_after(lines, row.surfer.jersey, two_marks_of_three(tenths))
+    expect not advances_after(lines, row.surfer.jersey, two_marks_of_three(tenths - 1))
   }
 }
 
@@ -79,7 +72,7 @@ type SmallLimit = Int where 2 <= it <= 3
 
 // What the standings say of each surfer, from first place to last.
 fn verdicts(lines: [Text]) -> List<(Text, Int, Standing, Score?)> {
-  tabulate(heat_file.parse(lines.join("\n")))
+  tabulate(heat_from(lines))
     .map(row => (row.surfer.jersey, row.card.total().units, row.standing, row.needed))
 }
 

@@ -1,3 +1,5 @@
+import ./helpers { marks_adding_up_to }
+
 test "one highest and one lowest mark are dropped" {
   expect wave_score([7.0, 9.9, 7.5, 0.0, 8.0]) == 7.50
   expect wave_score([1.0, 9.0, 4.2]) == 4.20
@@ -48,18 +50,6 @@ test "any two marks of three score their stand-in, which lies between them" {
       expect 10 * min(first, second) <= score.units <= 10 * max(first, second)
     }
   }
-}
-
-// Marks whose middle ones add up to `tenths`.
-fn marks_adding_up_to(tenths: Int, judges: PanelSize) -> List<Mark> {
-  var marks: List<Mark> = [0.0, 10.0], left = tenths
-  for _ in 2..judges {
-    mark = min(left, 100)
-    marks.push(Tenths.units(mark))
-    left -= mark
-  }
-
-  marks
 }
 
 test "the possible scores are just those that some marks give" {

@@ -1,0 +1,37 @@
+// What the tests of several modules and rules share.
+import ./cards { Card }
+import ./heat { Heat }
+import ./heat_file
+import ./model { Event }
+import ./results { tabulate }
+import ./scoring { Mark, PanelSize, Score, Tenths }
+
+// The card of a surfer who has no interference and no limit.
+pub fn clean(scores: [Score]) -> Card { Card.new(scores, :clean) }
+
+pub fn heat_from(lines: [Text]) -> Heat { heat_file.parse(lines.join("\n")) }
+
+pub fn heat_of(event: Event) -> Heat { heat_from(event.lines()) }
+
+// A 0 and a 10 to be dropped, and a mark from each other judge. Those add up to `tenths`.
+pub fn marks_adding_up_to(tenths: Int, judges: PanelSize) -> List<Mark> {
+  kept = judges - 2
+  var marks: List<Mark> = [0.0, 10.0]
+  for judge in 0..kept { marks.push(Tenths.units((tenths + judge) / kept)) }
+  marks
+}
+
+// Marks as a `wave` line has them.
+pub fn typed(marks: [Mark]) -> Text { marks.map(mark => "{mark}").join(" ") }
+
+// Whether the standings call the surfer advancing, once the file's `lines` are followed by `count`
+// more waves of theirs, each with these marks.
+pub fn advances_after(lines: [Text], jersey: Str, marks: Str, count: Size = 1) -> Bool {
+  rows = tabulate(heat_from(lines + List.filled_by(count, _ => "wave {jersey} {marks}")))
+  rows.any(row => row.surfer.jersey == jersey and row.standing.status is :advancing)
+}
+
+// The lines of `text`, without the spaces that line up its columns.
+pub fn single_spaced(text: Str) -> List<Text> {
+  text.lines().map(line => line.words().list().join(" "))
+}
