@@ -8,6 +8,20 @@ fn with_tool(scene: fn()) {
   scenarios.run(main, autostart: false, files: [("in", example.utf8_lossy())], scene)
 }
 
+// The tests of each rule use these two to try a whole heat on the command.
+pub fn expect_results(file: Str, expected: Str, options: Str = "") {
+  with_tool(() => {
+    expect run_command(options, input: file) == CommandResult { stdout: "{expected}\n" }
+  })
+}
+
+pub fn expect_refusal(file: Str, complaint: Str, options: Str = "") {
+  with_tool(() => {
+    expect run_command(options, input: file)
+      == CommandResult { exit_code: 1, stderr: "heatscore: {complaint}\n" }
+  })
+}
+
 test "the example, from a file and from standard input" with scenarios {
   expected = CommandResult { stdout: example_results.utf8_lossy() }
   with_tool(() => {
@@ -82,9 +96,7 @@ test "a heat with a limit, where even a disqualified surfer's extra wave is note
     Blue: for 1st (to advance), needs two waves of 6.80, or any two that bring the total to 13.60.
     White: disqualified.
     """
-  with_tool(() => {
-    expect run_command("--announce", input: file) == CommandResult { stdout: "{expected}\n" }
-  })
+  expect_results(file, expected, "--announce")
 }
 
 test "a surfer with no waves left, or only one, is told so" with scenarios {
@@ -127,9 +139,7 @@ test "a surfer with no waves left, or only one, is told so" with scenarios {
     Green: for 2nd, needs two waves of 7.00, or any two that bring the total to 14.00.
     Green: for 1st (to advance), needs two waves of 7.10, or any two that bring the total to 14.10.
     """
-  with_tool(() => {
-    expect run_command("--announce", input: file) == CommandResult { stdout: "{expected}\n" }
-  })
+  expect_results(file, expected, "--announce")
 }
 
 test "a tie at the cut says that there are no waves left, at the limit or past it" with scenarios {
@@ -170,64 +180,55 @@ test "a tie at the cut says that there are no waves left, at the limit or past i
     White: for 2nd, needs two waves of 7.40, or any two that bring the total to 11.00.
     White: for 1st (to advance), needs two waves of 7.40, or any two that bring the total to 11.00.
     """
-  with_tool(() => {
-    expect run_command("--announce", input: file) == CommandResult { stdout: "{expected}\n" }
-  })
+  expect_results(file, expected, "--announce")
 }
 
 test "nothing is announced from a file with a mistake" with scenarios {
   input = "judges 3\nadvance 1\npenalty halve\nsurfer Red\nsurfer Blue\nwave Red 7 7 7\nwave Blue 7 7 11\n"
-  with_tool(() => {
-    expect run_command("--announce", input: input) == CommandResult {
-      exit_code: 1,
-      stderr: "heatscore: line 7: `11` isn't a mark: write 0 to 10 in tenths, or - for a missing one\n",
-    }
-  })
+  expect_refusal(
+    input,
+    "line 7: `11` isn't a mark: write 0 to 10 in tenths, or - for a missing one",
+    "--announce",
+  )
 }
 
 test "a mistake gives its line, and no results" with scenarios {
-  with_tool(() => {
-    expect run_command("", input: "{example.utf8_lossy()}wave Red 7 7 7 7\n") == CommandResult {
-      exit_code: 1,
-      stderr: "heatscore: line 21: expected 5 marks, one for each judge, but found 4\n",
-    }
-  })
+  expect_refusal(
+    "{example.utf8_lossy()}wave Red 7 7 7 7\n",
+    "line 21: expected 5 marks, one for each judge, but found 4",
+  )
 }
 
 test "a wave that half of the judges or fewer marked gives no results" with scenarios {
   rules = "advance 1\npenalty halve\nsurfer Red\n"
-  with_tool(() => {
-    expect run_command("", input: "judges 3\n{rules}wave Red 7 - -\n") == CommandResult {
-      exit_code: 1,
-      stderr: "heatscore: line 5: with 3 judges, a wave needs at least 2 marks, but this has 1\n",
-    }
+  expect_refusal(
+    "judges 3\n{rules}wave Red 7 - -\n",
+    "line 5: with 3 judges, a wave needs at least 2 marks, but this has 1",
+  )
 
-    expect run_command("", input: "judges 4\n{rules}wave Red 7 7 - -\n") == CommandResult {
-      exit_code: 1,
-      stderr: "heatscore: line 5: with 4 judges, a wave needs at least 3 marks, but this has 2\n",
-    }
-  })
+  expect_refusal(
+    "judges 4\n{rules}wave Red 7 7 - -\n",
+    "line 5: with 4 judges, a wave needs at least 3 marks, but this has 2",
+  )
 }
 
 test "a wrong limit, a second one, or a mistake in a wave over it gives no results" with scenarios {
   rules = "judges 3\nadvance 1\npenalty halve\n"
-  with_tool(() => {
-    expect run_command("", input: "{rules}limit 1\nsurfer Red\n") == CommandResult {
-      exit_code: 1,
-      stderr: "heatscore: line 4: expected `limit N`, where N is a whole number, 2 or more\n",
-    }
+  expect_refusal(
+    "{rules}limit 1\nsurfer Red\n",
+    "line 4: expected `limit N`, where N is a whole number, 2 or more",
+  )
 
-    expect run_command("", input: "limit 10\n{rules}surfer Red\nlimit 10\n") == CommandResult {
-      exit_code: 1,
-      stderr: "heatscore: line 6: there's already a line that begins with `limit`\n",
-    }
+  expect_refusal(
+    "limit 10\n{rules}surfer Red\nlimit 10\n",
+    "line 6: there's already a line that begins with `limit`",
+  )
 
-    waves = "wave Red 5 5 5\nwave Red 6 6 6\nwave Red 7 7 11\n"
-    expect run_command("", input: "{rules}limit 2\nsurfer Red\n{waves}") == CommandResult {
-      exit_code: 1,
-      stderr: "heatscore: line 8: `11` isn't a mark: write 0 to 10 in tenths, or - for a missing one\n",
-    }
-  })
+  waves = "wave Red 5 5 5\nwave Red 6 6 6\nwave Red 7 7 11\n"
+  expect_refusal(
+    "{rules}limit 2\nsurfer Red\n{waves}",
+    "line 8: `11` isn't a mark: write 0 to 10 in tenths, or - for a missing one",
+  )
 }
 
 test "a second heat below an untitled one gives no results" with scenarios {
@@ -244,12 +245,7 @@ test "a second heat below an untitled one gives no results" with scenarios {
     surfer Green
     wave White 8 8 8
     """
-  with_tool(() => {
-    expect run_command("", input: file) == CommandResult {
-      exit_code: 1,
-      stderr: "heatscore: line 8: the title comes before the surfers, and a file holds one heat\n",
-    }
-  })
+  expect_refusal(file, "line 8: the title comes before the surfers, and a file holds one heat")
 }
 
 const england = "\u{1F3F4}\u{E0067}\u{E0062}\u{E0065}\u{E006E}\u{E0067}\u{E007F}"
@@ -265,12 +261,7 @@ test "a wave for the flag of Wales doesn't go to England" with scenarios {
     wave Red 5 5 5
     wave {wales} 9 9 9
     """
-  with_tool(() => {
-    expect run_command("", input: file) == CommandResult {
-      exit_code: 1,
-      stderr: "heatscore: line 7: no earlier `surfer` line has the jersey `{wales}`\n",
-    }
-  })
+  expect_refusal(file, "line 7: no earlier `surfer` line has the jersey `{wales}`")
 }
 
 test "England and Wales can be in the same heat" with scenarios {
@@ -298,9 +289,7 @@ test "England and Wales can be in the same heat" with scenarios {
     {england}    6.00
     Red   5.00
     """
-  with_tool(() => {
-    expect run_command("", input: file) == CommandResult { stdout: "{expected}\n" }
-  })
+  expect_results(file, expected)
 }
 
 test "a Turkish jersey matches its capitals" with scenarios {
@@ -330,30 +319,18 @@ test "a Turkish jersey matches its capitals" with scenarios {
 
     YEŞİL: interference halves the second-best wave, 3.00.
     """
-  with_tool(() => {
-    expect run_command("", input: file) == CommandResult { stdout: "{expected}\n" }
-  })
+  expect_results(file, expected)
 }
 
 test "a Turkish jersey in capitals isn't a second surfer" with scenarios {
   input = "judges 3\nadvance 1\npenalty halve\nsurfer Kırmızı\nsurfer KIRMIZI\n"
-  with_tool(() => {
-    expect run_command("", input: input) == CommandResult {
-      exit_code: 1,
-      stderr: "heatscore: line 5: there's already a surfer in `KIRMIZI`\n",
-    }
-  })
+  expect_refusal(input, "line 5: there's already a surfer in `KIRMIZI`")
 }
 
 test "a direction mark that came with a pasted name is given by its code" with scenarios {
   input =
     "judges 3\nadvance 1\npenalty halve\nsurfer Red \u{5D3}\u{5E0}\u{5D9}\u{200F}\nwave Red 5 5 5\n"
-  with_tool(() => {
-    expect run_command("", input: input) == CommandResult {
-      exit_code: 1,
-      stderr: "heatscore: line 4: the character U+200F isn't allowed, and may be invisible\n",
-    }
-  })
+  expect_refusal(input, "line 4: the character U+200F isn't allowed, and may be invisible")
 }
 
 test "a missing file, a wrong option and help" with scenarios {
