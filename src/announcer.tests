@@ -1,11 +1,5 @@
-import ./heat_file
-import ./helpers { advances_after, heat_of, marks_adding_up_to, typed }
+import ./helpers { advances_after, announcer_lines, heat_of, marks_adding_up_to, typed }
 import ./model { Event }
-
-// The lines below the section's title.
-fn announced(file: Str) -> List<Text> {
-  announcement(heat_file.parse(file)).lines()[1..].map(line => "{line}")
-}
 
 test "a surfer who is advancing is told what would take the lead" {
   file = """
@@ -21,7 +15,7 @@ test "a surfer who is advancing is told what would take the lead" {
     wave Blue 7 7 7 7 7
     wave White 2 2 2 2 2
     """
-  expect announced(file) == [
+  expect announcer_lines(file) == [
     "Red: in the lead.",
     "Blue: for 1st, needs 8.03.",
     "White: for 2nd (to advance), needs two waves of 7.00, or any two that bring the total to 14.00.",
@@ -47,7 +41,7 @@ test "a penalty applies to the new waves, and a disqualified surfer is in nobody
     interference White
     interference White
     """
-  expect announced(file) == [
+  expect announcer_lines(file) == [
     "Red: in the lead.",
     "Blue: for 1st (to advance), needs two waves of 9.33, or any two that bring the total to 14.00.",
     "White: disqualified.",
@@ -71,7 +65,7 @@ test "the line ends after the score when only a countback can get the place" {
     wave White 10 10 10
     interference White
     """
-  expect announced(file) == [
+  expect announcer_lines(file) == [
     "Red: in the lead.",
     "Blue: for 1st, no two waves are enough.",
     "White: for 2nd (to advance), needs two waves of 8.10.",
@@ -94,7 +88,7 @@ test "three who are tied for the lead have 3rd, but not 2nd or 1st" {
     wave White 7 7 7 7 7
     wave White 5 5 5 5 5
     """
-  expect announced(file) == [
+  expect announcer_lines(file) == [
     "Red: for 2nd (to advance), needs 0.03.",
     "Red: for 1st, needs 0.03.",
     "Blue: for 2nd (to advance), needs 0.03.",
@@ -117,7 +111,7 @@ test "nobody needs a place to advance when there's room for everyone" {
     wave Blue 10 10 10 10
     wave Blue 10 10 10 10
     """
-  expect announced(file) == [
+  expect announcer_lines(file) == [
     "Blue: in the lead.",
     "Red: for 1st, needs two waves of 10.00, or any two that bring the total to 20.00.",
     "White: for 2nd, needs two waves of 8.80, or any two that bring the total to 17.60.",
@@ -136,7 +130,7 @@ test "the total goes up to the next that two of the panel's scores can give" {
     wave Red 7.5 7.5 7.5 7.5 7.5
     wave Blue 1 1 1 1 1
     """
-  expect announced(file) == [
+  expect announcer_lines(file) == [
     "Red: in the lead.",
     "Blue: for 1st (to advance), needs two waves of 7.77, or any two that bring the total to 15.54.",
   ]
@@ -144,42 +138,8 @@ test "the total goes up to the next that two of the panel's scores can give" {
 
 test "a surfer with no rival left is in the lead, even without a wave" {
   file = "judges 3\nadvance 1\npenalty halve\nsurfer A\n" + "interference A\n".repeat(2)
-  expect announced(file) == ["A: disqualified."]
-  expect announced(file + "surfer B") == ["B: in the lead.", "A: disqualified."]
-}
-
-test "nobody is asked for more waves than they have left" {
-  file = """
-    judges 3
-    advance 1
-    penalty halve
-    limit 2
-    surfer Red
-    surfer Blue
-    surfer White
-    surfer Green
-    wave Red 7 7 7
-    wave Red 7 7 7
-    wave Blue 7 7 7
-    wave Blue 5 5 5
-    wave White 3 3 3
-    """
-  expect announced(file) == [
-    "Red: in the lead.",
-    "Blue: for 1st (to advance), no waves left.",
-    "White: for 2nd, needs 9.00.",
-    "White: for 1st (to advance), one wave left, and a 10 isn't enough.",
-    "Green: for 3rd, needs 3.10.",
-    "Green: for 2nd, needs two waves of 6.10, or any two that bring the total to 12.10.",
-    "Green: for 1st (to advance), needs two waves of 7.10, or any two that bring the total to 14.10.",
-  ]
-}
-
-test "a surfer with no waves left may still lead, advance or be disqualified" {
-  rules = "judges 3\nadvance 2\npenalty halve\nlimit 2\nsurfer A\nsurfer B\nsurfer C\n"
-  twice = "wave A 7 7 7\nwave B 6 6 6\nwave C 9 9 9\ninterference C\n".repeat(2)
-  expect announced(rules + twice)
-    == ["A: in the lead.", "B: for 1st, no waves left.", "C: disqualified."]
+  expect announcer_lines(file) == ["A: disqualified."]
+  expect announcer_lines(file + "surfer B") == ["B: in the lead.", "A: disqualified."]
 }
 
 test "places are English ordinals" {

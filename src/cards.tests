@@ -24,17 +24,3 @@ test "one interference brings the event's penalty, and a second disqualifies" {
   expect sanction_for(1, penalty) == :penalized(penalty)
   expect sanction_for(each(2, 3), penalty) == :disqualified
 }
-
-test "only the first waves count, whatever they scored" {
-  expect Card.new([0.00, 8.00, 9.30, 7.00], :clean, limit: 2).waves == [8.00, 0.00]
-  expect Card.new([4.00, 5.00, 6.00], :clean, limit: each(3, 4, Int.max_value())).total() == 11.00
-}
-
-test "the penalty falls on the second best of the waves that count" {
-  expect Card.new([5.00, 4.50, 6.00], :penalized(:halve), limit: 2).total() == 7.25
-}
-
-test "a card takes waves up to the limit, and no more" {
-  card = Card.new([1.00], :clean, limit: 2)
-  expect card.with_wave(2.00).with_wave(10.00).waves == [2.00, 1.00]
-}

@@ -1,13 +1,22 @@
 // What the tests of several modules and rules share.
+import ./announcer { announcement }
 import ./cards { Card }
 import ./heat { Heat }
 import ./heat_file
 import ./model { Event }
+import ./needs { Need, need_for, needed_score }
+import ./report { report }
 import ./results { tabulate }
 import ./scoring { Mark, PanelSize, Score, Tenths }
 
 // The card of a surfer who has no interference and no limit.
 pub fn clean(scores: [Score]) -> Card { Card.new(scores, :clean) }
+
+// What it takes to pass one rival, with five judges.
+pub fn to_pass(card: Card, rival: Card) -> Score? { needed_score(card, [rival], 1, 5) }
+
+// What it takes to pass one rival in up to two waves, with five judges.
+pub fn to_lead(card: Card, rival: Card) -> Need { need_for(card, [rival], 1, 5) }
 
 pub fn heat_from(lines: [Text]) -> Heat { heat_file.parse(lines.join("\n")) }
 
@@ -29,6 +38,15 @@ pub fn typed(marks: [Mark]) -> Text { marks.map(mark => "{mark}").join(" ") }
 pub fn advances_after(lines: [Text], jersey: Str, marks: Str, count: Size = 1) -> Bool {
   rows = tabulate(heat_from(lines + List.filled_by(count, _ => "wave {jersey} {marks}")))
   rows.any(row => row.surfer.jersey == jersey and row.standing.status is :advancing)
+}
+
+pub fn report_lines(file: Str) -> List<Text> {
+  report(heat_file.parse(file)).lines().map(line => "{line}")
+}
+
+// The lines below the title of the announcer's section.
+pub fn announcer_lines(file: Str) -> List<Text> {
+  announcement(heat_file.parse(file)).lines()[1..].map(line => "{line}")
 }
 
 // The lines of `text`, without the spaces that line up its columns.

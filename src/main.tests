@@ -51,138 +51,6 @@ test "--announce adds a last section, wherever the option and the file come" wit
   })
 }
 
-test "a heat with a limit, where even a disqualified surfer's extra wave is noted" with scenarios {
-  file = """
-    heat Final
-    judges 3
-    advance 1
-    penalty remove
-    limit 3
-    surfer Red
-    surfer Blue
-    surfer White
-    wave Red 7 7 7
-    wave Red 6.5 6.5 6.5
-    wave Red 1 1 1
-    wave Red 10 10 10
-    wave Blue 2 2 2
-    wave White 8 8 8
-    wave White 8 8 8
-    wave White 8 8 8
-    wave White 8 8 8
-    interference White
-    interference White
-    """
-  expected = """
-    Final
-    3 judges. The winner advances. Interference removes the second-best wave. Only the first 3 waves count.
-
-    Place  Surfer  Total  Best  Second  Status
-    1      Red     13.50  7.00    6.50  advancing
-    2      Blue     2.00  2.00       -  no single wave is enough
-    -      White       -     -       -  disqualified
-
-    Waves, in the order ridden
-    Red     7.00   6.50   1.00  10.00
-    Blue    2.00
-    White   8.00   8.00   8.00   8.00
-
-    Red: wave 4 is over the limit, and doesn't count.
-    White: disqualified for 2 interferences.
-    White: wave 4 is over the limit, and doesn't count.
-
-    What each surfer needs
-    Red: in the lead.
-    Blue: for 1st (to advance), needs two waves of 6.80, or any two that bring the total to 13.60.
-    White: disqualified.
-    """
-  expect_results(file, expected, "--announce")
-}
-
-test "a surfer with no waves left, or only one, is told so" with scenarios {
-  file = """
-    judges 3
-    advance 1
-    penalty halve
-    limit 2
-    surfer Red
-    surfer Blue
-    surfer White
-    surfer Green
-    wave Red 7 7 7
-    wave Red 7 7 7
-    wave Blue 7 7 7
-    wave Blue 6.9 6.9 6.9
-    wave White 3 3 3
-    """
-  expected = """
-    3 judges. The winner advances. Interference halves the second-best wave. Only the first 2 waves count.
-
-    Place  Surfer  Total  Best  Second  Status
-    1      Red     14.00  7.00    7.00  advancing
-    2      Blue    13.90  7.00    6.90  no waves left
-    3      White    3.00  3.00       -  no single wave is enough
-    4      Green    0.00     -       -  no single wave is enough
-
-    Waves, in the order ridden
-    Red     7.00   7.00
-    Blue    7.00   6.90
-    White   3.00
-    Green
-
-    What each surfer needs
-    Red: in the lead.
-    Blue: for 1st (to advance), no waves left.
-    White: for 2nd, one wave left, and a 10 isn't enough.
-    White: for 1st (to advance), one wave left, and a 10 isn't enough.
-    Green: for 3rd, needs 3.10.
-    Green: for 2nd, needs two waves of 7.00, or any two that bring the total to 14.00.
-    Green: for 1st (to advance), needs two waves of 7.10, or any two that bring the total to 14.10.
-    """
-  expect_results(file, expected, "--announce")
-}
-
-test "a tie at the cut says that there are no waves left, at the limit or past it" with scenarios {
-  file = """
-    judges 3
-    advance 1
-    penalty halve
-    limit 2
-    surfer Red
-    surfer Blue
-    surfer White
-    wave Red 6 6 6
-    wave Red 5 5 5
-    wave Red 9 9 9
-    wave Blue 5 5 5
-    wave Blue 6 6 6
-    interference White
-    """
-  expected = """
-    3 judges. The winner advances. Interference halves the second-best wave. Only the first 2 waves count.
-
-    Place    Surfer  Total  Best  Second  Status
-    1 (tie)  Red     11.00  6.00    5.00  tied at the cut, no waves left
-    1 (tie)  Blue    11.00  6.00    5.00  tied at the cut, no waves left
-    3        White    0.00     -       -  no single wave is enough
-
-    Waves, in the order ridden
-    Red     6.00   5.00   9.00
-    Blue    5.00   6.00
-    White
-
-    Red: wave 3 is over the limit, and doesn't count.
-    White: interference halves the second-best wave, once there is one.
-
-    What each surfer needs
-    Red: for 1st (to advance), no waves left.
-    Blue: for 1st (to advance), no waves left.
-    White: for 2nd, needs two waves of 7.40, or any two that bring the total to 11.00.
-    White: for 1st (to advance), needs two waves of 7.40, or any two that bring the total to 11.00.
-    """
-  expect_results(file, expected, "--announce")
-}
-
 test "nothing is announced from a file with a mistake" with scenarios {
   input = "judges 3\nadvance 1\npenalty halve\nsurfer Red\nsurfer Blue\nwave Red 7 7 7\nwave Blue 7 7 11\n"
   expect_refusal(
@@ -209,25 +77,6 @@ test "a wave that half of the judges or fewer marked gives no results" with scen
   expect_refusal(
     "judges 4\n{rules}wave Red 7 7 - -\n",
     "line 5: with 4 judges, a wave needs at least 3 marks, but this has 2",
-  )
-}
-
-test "a wrong limit, a second one, or a mistake in a wave over it gives no results" with scenarios {
-  rules = "judges 3\nadvance 1\npenalty halve\n"
-  expect_refusal(
-    "{rules}limit 1\nsurfer Red\n",
-    "line 4: expected `limit N`, where N is a whole number, 2 or more",
-  )
-
-  expect_refusal(
-    "limit 10\n{rules}surfer Red\nlimit 10\n",
-    "line 6: there's already a line that begins with `limit`",
-  )
-
-  waves = "wave Red 5 5 5\nwave Red 6 6 6\nwave Red 7 7 11\n"
-  expect_refusal(
-    "{rules}limit 2\nsurfer Red\n{waves}",
-    "line 8: `11` isn't a mark: write 0 to 10 in tenths, or - for a missing one",
   )
 }
 

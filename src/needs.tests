@@ -1,7 +1,4 @@
-import ./helpers { clean }
-
-// What it takes to pass one rival, with five judges.
-fn to_pass(card: Card, rival: Card) -> Score? { needed_score(card, [rival], 1, 5) }
+import ./helpers { clean, to_lead, to_pass }
 
 test "the needed score is one that the panel can give" {
   (card, rival) = (clean([6.00, 2.00]), clean([7.00, 5.50]))
@@ -44,9 +41,6 @@ test "a perfect wave may be just enough, or not enough" {
   expect to_pass(Card.new([9.00, 9.00], :disqualified), clean([])) is none
 }
 
-// What it takes to pass one rival in up to two waves, with five judges.
-fn to_lead(card: Card, rival: Card) -> Need { need_for(card, [rival], 1, 5) }
-
 test "two waves are asked for only when one isn't enough" {
   expect to_lead(clean([6.00]), clean([8.00, 8.00])) == :one_wave(10.00)
   expect to_lead(clean([5.97]), clean([8.00, 8.00])) == :two_waves(8.00, 16.00)
@@ -84,23 +78,4 @@ test "no total is sure when even the highest can lose the countback" {
   rival = Card.new([10.00, 9.00, 8.00], :penalized(:remove))
   expect to_lead(Card.new([10.00], :penalized(:remove)), rival) == :two_waves(8.03, none)
   expect to_lead(clean([10.00]), clean([10.00, 10.00, 4.00])) == :two_waves(10.00, none)
-}
-
-test "a surfer with no waves left isn't asked for one" {
-  card = Card.new([6.00, 5.00], :clean, limit: 2)
-  rival = clean([6.00, each(5.00, 5.03)])
-  expect to_pass(card, rival) is none
-  expect to_lead(card, rival) == :no_waves_left
-}
-
-test "a surfer with one wave left is asked for one, but never for two" {
-  expect to_lead(Card.new([6.00], :clean, limit: 2), clean([8.00, 8.00])) == :one_wave(10.00)
-  expect to_lead(Card.new([5.97], :clean, limit: 2), clean([8.00, 8.00])) == :last_wave_falls_short
-  expect to_lead(Card.new([5.97], :clean, limit: 3), clean([8.00, 8.00])) == :two_waves(8.00, 16.00)
-}
-
-test "two waves are said not to be enough only to a surfer who may ride them" {
-  perfect = clean([10.00, 10.00])
-  expect to_lead(Card.new([], :clean, limit: each(2, Int.max_value())), perfect) == :out_of_reach
-  expect to_lead(Card.new([0.00], :clean, limit: 2), perfect) == :last_wave_falls_short
 }

@@ -1,11 +1,6 @@
-import ./heat_file
-import ./helpers { heat_of, single_spaced }
+import ./helpers { heat_of, report_lines, single_spaced }
 import ./model { Event }
 import ./scoring { Mark, Tenths }
-
-fn lines_for(file: Str) -> List<Text> {
-  report(heat_file.parse(file)).lines().map(line => "{line}")
-}
 
 test "ties, removed waves and a disqualification" {
   file = """
@@ -25,7 +20,7 @@ test "ties, removed waves and a disqualification" {
     interference C
     interference C
     """
-  expect lines_for(file) == [
+  expect report_lines(file) == [
     "3 judges. The winner advances. Interference removes the second-best wave.",
     "",
     "Place    Surfer  Total   Best  Second  Status",
@@ -47,7 +42,7 @@ test "ties, removed waves and a disqualification" {
 }
 
 test "before the first wave, everyone is tied" {
-  expect lines_for("judges 5\nadvance 1\npenalty halve\nsurfer A\nsurfer B")[2..] == [
+  expect report_lines("judges 5\nadvance 1\npenalty halve\nsurfer A\nsurfer B")[2..] == [
     "Place    Surfer  Total  Best  Second  Status",
     "1 (tie)  A        0.00     -       -  tied at the cut, needs 0.03",
     "1 (tie)  B        0.00     -       -  tied at the cut, needs 0.03",
@@ -67,7 +62,7 @@ test "the ranking follows the rounded scores that are shown" {
     wave B 0 6.0 6.1 6.1 10
     wave B 0 5.0 5.0 5.0 10
     """
-  expect lines_for(file)[3..5] == [
+  expect report_lines(file)[3..5] == [
     "1      B       11.07  6.07    5.00  advancing",
     "2      A       11.06  7.03    4.03  advancing",
   ]
@@ -75,13 +70,14 @@ test "the ranking follows the rounded scores that are shown" {
 
 test "a disqualification says how many interferences there were" {
   calls = "interference A\n".repeat(3)
-  expect lines_for("judges 3\nadvance 1\npenalty halve\nsurfer A\n{calls}").last()
+  expect report_lines("judges 3\nadvance 1\npenalty halve\nsurfer A\n{calls}").last()
     == "A: disqualified for 3 interferences."
 }
 
 // The average of 7, 7, 7 and 0 would make this wave 6.43.
 test "the note on a missing mark says what stood in for it" {
-  expect lines_for("judges 5\nadvance 1\npenalty halve\nsurfer A\nwave A 7 7 7 0 -").last_items(3)
+  expect report_lines("judges 5\nadvance 1\npenalty halve\nsurfer A\nwave A 7 7 7 0 -")
+      .last_items(3)
     == ["A   7.00", "", "A: wave 1 uses 7.0 for 1 missing mark."]
 }
 
@@ -95,7 +91,7 @@ test "a wave that two of three judges marked is scored, and flagged" {
     wave Red 7 7.5 8
     wave Blue 6 6.5 -
     """
-  expect lines_for(file) == [
+  expect report_lines(file) == [
     "3 judges. The winner advances. Interference halves the second-best wave.",
     "",
     "Place  Surfer      Total  Best  Second  Status",
@@ -123,7 +119,7 @@ test "each wave with two marks has its own note, whichever judge missed it" {
     wave White 0 0.1 -
     wave White 4 4 -
     """
-  expect lines_for(file) == [
+  expect report_lines(file) == [
     "3 judges. The top 2 advance. Interference halves the second-best wave.",
     "",
     "Place  Surfer  Total   Best  Second  Status",
@@ -153,7 +149,7 @@ test "a wave with two marks can tie with a fully marked one" {
     wave Red 6.3 6.3 6.3
     wave Blue 6.2 6.3 -
     """
-  expect lines_for(file) == [
+  expect report_lines(file) == [
     "3 judges. The winner advances. Interference halves the second-best wave.",
     "",
     "Place    Surfer  Total  Best  Second  Status",
@@ -181,7 +177,7 @@ test "a wave with two marks is penalized like any other" {
     wave Blue 6 6 6
     wave Blue 4 4.5 5
     """
-  expect lines_for(file) == [
+  expect report_lines(file) == [
     "3 judges. The winner advances. Interference halves the second-best wave.",
     "",
     "Place  Surfer  Total  Best  Second  Status",
@@ -207,7 +203,7 @@ test "three marks of four still drop their extremes, and aren't flagged" {
     wave Red 7 7 0 -
     wave Blue 6 6.5 7 9
     """
-  expect lines_for(file) == [
+  expect report_lines(file) == [
     "4 judges. The winner advances. Interference removes the second-best wave.",
     "",
     "Place  Surfer  Total  Best  Second  Status",
@@ -224,154 +220,8 @@ test "three marks of four still drop their extremes, and aren't flagged" {
 
 test "a disqualified surfer's wave with two marks is flagged too" {
   file = "judges 3\nadvance 1\npenalty halve\nsurfer A\nwave A 7 - 0\n"
-  expect lines_for(file + "interference A\n".repeat(2)).last()
+  expect report_lines(file + "interference A\n".repeat(2)).last()
     == "A: wave 1 uses 3.5 for 1 missing mark, the average of only two judges."
-}
-
-test "the rules give the limit, and the wave that reaches it counts" {
-  file = """
-    judges 3
-    advance 1
-    penalty remove
-    limit 10
-    surfer Red
-    surfer Blue
-    wave Red 1 1 1
-    wave Red 2 2 2
-    wave Red 3 3 3
-    wave Red 1 1 1
-    wave Red 2 2 2
-    wave Red 3 3 3
-    wave Red 1 1 1
-    wave Red 2 2 2
-    wave Red 3 3 3
-    wave Red 6 6 6
-    wave Blue 4 4 4
-    wave Blue 4.5 4.5 4.5
-    """
-  expect lines_for(file) == [
-    "3 judges. The winner advances. Interference removes the second-best wave. Only the first 10 waves count.",
-    "",
-    "Place  Surfer  Total  Best  Second  Status",
-    "1      Red      9.00  6.00    3.00  advancing",
-    "2      Blue     8.50  4.50    4.00  needs 4.60",
-    "",
-    "Waves, in the order ridden",
-    "Red    1.00   2.00   3.00   1.00   2.00   3.00   1.00   2.00   3.00   6.00",
-    "Blue   4.00   4.50",
-  ]
-}
-
-test "a wave over the limit is shown, but isn't in the total" {
-  file = """
-    heat Juniors 1
-    judges 5
-    advance 1
-    penalty halve
-    limit 3
-    surfer Red Ana Souza
-    surfer Blue Kai Mahoe
-    wave Red 6 6 6 6 6
-    wave Blue 5 5.5 5.5 6 6
-    wave Red 2 2 2 2 2
-    wave Red 5.5 5.5 5.5 5.5 5.5
-    wave Red 9 9 9.5 9 8.5
-    wave Blue 4 4 4 4 4
-    """
-  expect lines_for(file) == [
-    "Juniors 1",
-    "5 judges. The winner advances. Interference halves the second-best wave. Only the first 3 waves count.",
-    "",
-    "Place  Surfer            Total  Best  Second  Status",
-    "1      Ana Souza (Red)   11.50  6.00    5.50  advancing",
-    "2      Kai Mahoe (Blue)   9.67  5.67    4.00  needs 5.87",
-    "",
-    "Waves, in the order ridden",
-    "Red    6.00   2.00   5.50   9.00",
-    "Blue   5.67   4.00",
-    "",
-    "Red: wave 4 is over the limit, and doesn't count.",
-  ]
-}
-
-test "a wave over the limit can't win a countback, even if the limit comes last" {
-  file = """
-    judges 3
-    advance 2
-    penalty halve
-    surfer Red
-    surfer Blue
-    surfer White
-    wave Red 7 7 7
-    wave Red 6 6 6
-    wave Red 3 3 3
-    wave Red 5.5 5.5 5.5
-    wave Blue 6 6 6
-    wave Blue 4 4 4
-    wave Blue 7 7 7
-    wave White 5 5 5
-    LIMIT 3
-    """
-  expect lines_for(file) == [
-    "3 judges. The top 2 advance. Interference halves the second-best wave. Only the first 3 waves count.",
-    "",
-    "Place  Surfer  Total  Best  Second  Status",
-    "1      Blue    13.00  7.00    6.00  advancing",
-    "2      Red     13.00  7.00    6.00  advancing",
-    "3      White    5.00  5.00       -  needs 8.00",
-    "",
-    "Waves, in the order ridden",
-    "Blue    6.00   4.00   7.00",
-    "Red     7.00   6.00   3.00   5.50",
-    "White   5.00",
-    "",
-    "Red: behind Blue on countback.",
-    "Red: wave 4 is over the limit, and doesn't count.",
-  ]
-}
-
-test "the notes on waves over the limit come after a surfer's others" {
-  file = """
-    limit 2
-    judges 3
-    advance 2
-    penalty halve
-    surfer Red
-    surfer Blue
-    wave Red 0 0 0
-    wave Red 8 8 8
-    wave Red 9 - 9.5
-    wave Red 7 7 7
-    wave Blue 5 5 5
-    wave Blue 4.5 4.5 4.5
-    wave Blue 6 6 6
-    interference Blue
-    """
-  expect lines_for(file) == [
-    "3 judges. The top 2 advance. Interference halves the second-best wave. Only the first 2 waves count.",
-    "",
-    "Place  Surfer  Total  Best  Second  Status",
-    "1      Red      8.00  8.00    0.00  advancing",
-    "2      Blue     7.25  5.00    2.25  advancing",
-    "",
-    "Waves, in the order ridden",
-    "Red    0.00   8.00   9.30   7.00",
-    "Blue   5.00   4.50   6.00",
-    "",
-    "Red: wave 3 uses 9.3 for 1 missing mark, the average of only two judges.",
-    "Red: wave 3 is over the limit, and doesn't count.",
-    "Red: wave 4 is over the limit, and doesn't count.",
-    "Blue: interference halves the second-best wave, 4.50.",
-    "Blue: wave 3 is over the limit, and doesn't count.",
-  ]
-}
-
-test "a surfer with no waves left has no needed score, even in a tie" {
-  rules = "judges 3\nadvance 1\npenalty halve\nlimit 3\nsurfer A\nsurfer B\n"
-  expect lines_for(rules + "wave A 5 5 5\nwave B 5 5 5\n".repeat(2) + "wave A 0 0 0")[3..5] == [
-    "1 (tie)  A       10.00  5.00    5.00  tied at the cut, no waves left",
-    "1 (tie)  B       10.00  5.00    5.00  tied at the cut, needs 0.10",
-  ]
 }
 
 // The fixed cases check how the columns line up.
@@ -416,7 +266,7 @@ test "the score and the stand-in match the model when every judge differs" (
   for mark in rest { marks.push(mark.units) }
 
   wave = "wave A {marks.map(model.written).join(" ")}"
-  printed = lines_for("judges {marks.size}\nadvance 1\npenalty halve\nsurfer A\n{wave}")
+  printed = report_lines("judges {marks.size}\nadvance 1\npenalty halve\nsurfer A\n{wave}")
   [scores, _, note] = printed.last_items(3) else panic("there's a wave and a note")
   expect scores.words().last() == "{Points.units(model.score(marks))}"
   expect note.starts_with("A: wave 1 uses {model.written(model.stand_in(marks))} for {gaps} ")

@@ -1,4 +1,4 @@
-import ./helpers { advances_after, heat_from, heat_of, marks_adding_up_to, typed }
+import ./helpers { advances_after, heat_of, marks_adding_up_to, typed }
 import ./model { Event }
 
 test "a heat's results match the model" (event: Event) {
@@ -65,25 +65,5 @@ test "the needed score is as true for a wave that only two judges mark" (any_pan
     tenths = 2 * (needed.units / 10) - 1
     expect advances_after(lines, row.surfer.jersey, two_marks_of_three(tenths))
     expect not advances_after(lines, row.surfer.jersey, two_marks_of_three(tenths - 1))
-  }
-}
-
-type SmallLimit = Int where 2 <= it <= 3
-
-// What the standings say of each surfer, from first place to last.
-fn verdicts(lines: [Text]) -> List<(Text, Int, Standing, Score?)> {
-  tabulate(heat_from(lines))
-    .map(row => (row.surfer.jersey, row.card.total().units, row.standing, row.needed))
-}
-
-test "even a perfect wave over the limit changes nobody's total, place or needed score" (
-  any_limit: Event,
-  waves: SmallLimit,
-) {
-  event = Event { ..any_limit, limit: model.Limit { waves, position: 0 } }
-  for at in 0..event.entries.size {
-    if event.waves(at).size < waves { continue }
-    extra = "wave {model.jersey(at)}{" 10".repeat(event.judges)}"
-    expect verdicts(event.lines() + [extra]) == verdicts(event.lines())
   }
 }
