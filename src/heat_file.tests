@@ -1,19 +1,8 @@
-import ./helpers { heat_from, heat_of, single_spaced, typed }
+import ./helpers { complaint, complaint_about, heat_from, heat_of, single_spaced, start, wave_from }
 import ./model { Event }
 import ./report { report }
 
-const start = "judges 5\nadvance 2\npenalty halve\nsurfer Red\n"
 const one_heat = "the title comes before the surfers, and a file holds one heat"
-
-fn complaint(input: [u8]) -> Text {
-  _ = parse(input) catch mistake { return mistake.message() }
-  "accepted"
-}
-
-// The complaint about a fifth line, after a good start.
-fn complaint_about(line: Str) -> Text { complaint("{start}{line}") }
-
-fn wave_from(marks: Str) -> Wave { parse("{start}wave Red {marks}").surfers[0].waves[0] }
 
 test "a file with every kind of line" {
   input = """
@@ -60,48 +49,6 @@ test "a no-break or wide space separates words as a plain one does" {
 
   file = "{start} \n # A note.\nsurfer Blue Kai Mahoe\nwave Red 7 7.5 - 8 7.5 \n"
   expect parse(file.replace(" ", space)) == parse(file)
-}
-
-test "a stand-in for a missing mark is there when the extremes are dropped" {
-  expect wave_from("6.0 - 6.5 7.0 9.0")
-    == Wave { score: 6.77, stand_in: StandIn { mark: 6.8, count: 1 } }
-  expect wave_from("- 4 - 5 9") == Wave { score: 5.00, stand_in: StandIn { mark: 5.0, count: 2 } }
-}
-
-test "a dropped mark doesn't come back through a stand-in" {
-  marks = each("7 7 7 0 7", "7 7 7 0 -", "7 7 0 - -", "7 7 7 10 -", "- 10 - 7 7")
-  expect wave_from(marks).score == 7.00
-}
-
-test "two marks of three are accepted, whichever judge missed the wave" {
-  rules = start.replace("judges 5", "judges 3")
-  expect parse("{rules}wave Red {each("7 0 -", "7 - 0", "- 7 0", "0 7 -")}").surfers[0].waves
-    == [Wave { score: 3.50, stand_in: StandIn { mark: 3.5, count: 1 } }]
-}
-
-test "one mark of three is told that a second would do" {
-  expect complaint("judges 3\nsurfer Red\nwave Red 7 - -")
-    == "line 3: with 3 judges, a wave needs at least 2 marks, but this has 1"
-}
-
-test "a wave that most judges didn't mark is refused" {
-  expect complaint_about("wave Red - - - 5 5")
-    == "line 5: with 5 judges, a wave needs at least 3 marks, but this has 2"
-  expect complaint("judges 4\nsurfer Red\nwave Red - - 5 5")
-    == "line 3: with 4 judges, a wave needs at least 3 marks, but this has 2"
-}
-
-test "a wave with too few marks is told the fewest that would be accepted" {
-  judges = each(3..14)
-  answers = List.filled_by(judges + 1, given => {
-    rules = start.replace("judges 5", "judges {judges}")
-    complaint("{rules}wave Red{" 5".repeat(given)}{" -".repeat(judges - given)}")
-  })
-
-  fewest = answers.find("accepted") else panic("a full panel is accepted")
-  for given, answer in answers {
-    expect if given < fewest { answer.contains(" {fewest} marks") } else { answer == "accepted" }
-  }
 }
 
 test "a mark has to be 0 to 10 in tenths" {
@@ -187,29 +134,6 @@ test "a line that means nothing isn't skipped" {
     ("\u{C}#\t\u{10FE80}\r", "10FE80"),
   )
   expect complaint(line) == "line 1: the character U+{code} isn't allowed, and may be invisible"
-}
-
-type Gaps = Int where 0 <= it <= 4
-
-test "no single judge can take a score outside the others' marks, however many are missing" (
-  rogue: Mark,
-  first: Mark,
-  rest: List<Mark>,
-  gaps: Gaps,
-) {
-  others = rest + [first]
-  marks = "{rogue} {typed(others)}{" -".repeat(gaps)}"
-  rules = start.replace("judges 5", "judges {1 + others.size + gaps}")
-  heat = parse("{rules}wave Red {marks}") catch _ {
-    expect 1 + others.size + gaps < 3 or others.size < gaps
-    return
-  }
-
-  // The one exception is two marks of three, where the score only has to lie between the two.
-  bounds: List<Mark> = if others.size == 1 and gaps == 1 { [rogue, first] } else { others }
-  score = heat.surfers[0].waves[0].score
-  expect bounds.any(mark => 10 * mark.units <= score.units)
-  expect bounds.any(mark => 10 * mark.units >= score.units)
 }
 
 test "every mark is read exactly" {

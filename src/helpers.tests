@@ -1,7 +1,7 @@
 // What the tests of several modules and rules share.
 import ./announcer { announcement }
 import ./cards { Card }
-import ./heat { Heat }
+import ./heat { Heat, Wave }
 import ./heat_file
 import ./model { Event }
 import ./needs { Need, need_for, needed_score }
@@ -38,6 +38,21 @@ pub fn typed(marks: [Mark]) -> Text { marks.map(mark => "{mark}").join(" ") }
 pub fn advances_after(lines: [Text], jersey: Str, marks: Str, count: Size = 1) -> Bool {
   rows = tabulate(heat_from(lines + List.filled_by(count, _ => "wave {jersey} {marks}")))
   rows.any(row => row.surfer.jersey == jersey and row.standing.status is :advancing)
+}
+
+// A file with the rules and one surfer, in four lines.
+pub const start = "judges 5\nadvance 2\npenalty halve\nsurfer Red\n"
+
+pub fn complaint(input: [u8]) -> Text {
+  _ = heat_file.parse(input) catch mistake { return mistake.message() }
+  "accepted"
+}
+
+// The complaint about a fifth line, after a good start.
+pub fn complaint_about(line: Str) -> Text { complaint("{start}{line}") }
+
+pub fn wave_from(marks: Str) -> Wave {
+  heat_file.parse("{start}wave Red {marks}").surfers[0].waves[0]
 }
 
 pub fn report_lines(file: Str) -> List<Text> {

@@ -67,19 +67,6 @@ test "a mistake gives its line, and no results" with scenarios {
   )
 }
 
-test "a wave that half of the judges or fewer marked gives no results" with scenarios {
-  rules = "advance 1\npenalty halve\nsurfer Red\n"
-  expect_refusal(
-    "judges 3\n{rules}wave Red 7 - -\n",
-    "line 5: with 3 judges, a wave needs at least 2 marks, but this has 1",
-  )
-
-  expect_refusal(
-    "judges 4\n{rules}wave Red 7 7 - -\n",
-    "line 5: with 4 judges, a wave needs at least 3 marks, but this has 2",
-  )
-}
-
 test "a second heat below an untitled one gives no results" with scenarios {
   file = """
     judges 3

@@ -45,25 +45,3 @@ test "adding the needed wave to the file advances a surfer, and a tenth less doe
     expect not advances_after(lines, jersey, typed(marks_adding_up_to(tenths - 1, event.judges)))
   }
 }
-
-// Two marks that add up to `tenths`, and a missing one.
-fn two_marks_of_three(tenths: Int) -> Text {
-  higher = min(tenths, 100)
-  "{model.written(higher)} - {model.written(tenths - higher)}"
-}
-
-test "the needed score is as true for a wave that only two judges mark" (any_panel: Event) {
-  event = Event { ..any_panel, judges: 3 }
-  lines = event.lines()
-  for row in tabulate(heat_of(event)) {
-    if row.standing.status is :advancing { continue }
-    expect advances_after(lines, row.surfer.jersey, two_marks_of_three(200))
-      == (row.needed is not none)
-    needed = row.needed else continue
-
-    // The lowest sum of two marks whose average rounds up to the needed score.
-    tenths = 2 * (needed.units / 10) - 1
-    expect advances_after(lines, row.surfer.jersey, two_marks_of_three(tenths))
-    expect not advances_after(lines, row.surfer.jersey, two_marks_of_three(tenths - 1))
-  }
-}

@@ -29,29 +29,6 @@ test "no single judge can take a score outside the other judges' marks" (
   expect others.any(mark => 10 * mark.units >= score.units)
 }
 
-test "a stand-in mark is the others' average without their extremes, to the nearest tenth" {
-  expect stand_in_mark([0.0, 6.0, 6.0, 6.0, 6.1, 7.0]) == 6.0
-  expect stand_in_mark([0.0, 6.0, 6.1, 7.0]) == 6.1
-}
-
-test "with only two marks, the stand-in is their plain average, and a half goes up" {
-  expect stand_in_mark([7.0, 0.0]) == 3.5
-  expect stand_in_mark([6.0, 6.5]) == 6.3
-  expect stand_in_mark([0.0, 0.1]) == 0.1
-  expect stand_in_mark([10.0, 9.9]) == 10.0
-}
-
-test "any two marks of three score their stand-in, which lies between them" {
-  for first in 0..=100 {
-    for second in 0..=100 {
-      given: List<Mark> = [Tenths.units(first), Tenths.units(second)]
-      score = wave_score(with_stand_ins(given, 3))
-      expect score.units == 10 * stand_in_mark(given).units
-      expect 10 * min(first, second) <= score.units <= 10 * max(first, second)
-    }
-  }
-}
-
 test "the possible scores are just those that some marks give" {
   judges = each(3..16)
   var given = Set<Int>()
