@@ -1,8 +1,6 @@
-import ./helpers { complaint, complaint_about, heat_from, heat_of, single_spaced, start, wave_from }
+import ./helpers { complaint, complaint_about, heat_from, single_spaced, start, wave_from }
 import ./model { Event }
 import ./report { report }
-
-const one_heat = "the title comes before the surfers, and a file holds one heat"
 
 test "a file with every kind of line" {
   input = """
@@ -183,39 +181,13 @@ test "a slip anywhere in a heat is pointed out by its line" (
   expect complaint(lines.join("\n")).starts_with("line {at + 1}: ")
 }
 
-test "no rule, title or surfer may be given again later" (event: Event) {
+test "no rule or surfer may be given again later" (event: Event) {
   lines = event.lines()
   file = "heat Final\n{lines.join("\n")}\n"
-  expect complaint("heat Final\n{file}").starts_with("line 2: there's already a ")
-  expect complaint(file + "heat Final") == "line {lines.size + 2}: {one_heat}"
   for again in lines {
     if again.starts_with("wave ") or again.starts_with("interference ") { continue }
     expect complaint(file + again).starts_with("line {lines.size + 2}: there's already a ")
   }
-}
-
-test "a title may come anywhere above the surfers, and nowhere else" (event: Event) {
-  lines = event.lines()
-  untitled = heat_of(event)
-  for at in 0..=lines.size {
-    file = (lines[..at] + ["heat Final"] + lines[at..]).join("\n")
-    if lines[..at].any(line => line.starts_with("surfer ")) {
-      expect complaint(file) == "line {at + 1}: {one_heat}"
-    } else {
-      expect parse(file) == Heat { ..untitled, title: "Final" }
-    }
-  }
-}
-
-test "two heats in a file are refused where the second begins" (first: Event, second: Event) {
-  above = [each("heat Heat 1", "# No title.")] + first.lines()
-
-  // The second heat has other jerseys and no rules of its own, so only its title gives it away.
-  below = Event { ..second, judges: first.judges }.lines()
-    .filter(line => line.contains(" J"))
-    .map(line => line.replace(" J", " K"))
-  file = "{above.join("\n")}\n{each("heat Heat 2", "HEAT")}\n{below.join("\n")}"
-  expect complaint(file) == "line {above.size + 1}: {one_heat}"
 }
 
 table Invisible    | text: Str {

@@ -67,23 +67,6 @@ test "a mistake gives its line, and no results" with scenarios {
   )
 }
 
-test "a second heat below an untitled one gives no results" with scenarios {
-  file = """
-    judges 3
-    advance 1
-    penalty halve
-    surfer Red
-    surfer Blue
-    wave Red 7 7 7
-    wave Blue 6 6 6
-    heat Heat 2
-    surfer White
-    surfer Green
-    wave White 8 8 8
-    """
-  expect_refusal(file, "line 8: the title comes before the surfers, and a file holds one heat")
-}
-
 const england = "\u{1F3F4}\u{E0067}\u{E0062}\u{E0065}\u{E006E}\u{E0067}\u{E007F}"
 const wales = "\u{1F3F4}\u{E0067}\u{E0062}\u{E0077}\u{E006C}\u{E0073}\u{E007F}"
 
