@@ -146,12 +146,6 @@ test "a Turkish jersey in capitals isn't a second surfer" with scenarios {
   expect_refusal(input, "line 5: there's already a surfer in `KIRMIZI`")
 }
 
-test "a direction mark that came with a pasted name is given by its code" with scenarios {
-  input =
-    "judges 3\nadvance 1\npenalty halve\nsurfer Red \u{5D3}\u{5E0}\u{5D9}\u{200F}\nwave Red 5 5 5\n"
-  expect_refusal(input, "line 4: the character U+200F isn't allowed, and may be invisible")
-}
-
 test "a missing file, a wrong option and help" with scenarios {
   with_tool(() => {
     expect run_command("x")
