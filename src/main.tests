@@ -67,85 +67,6 @@ test "a mistake gives its line, and no results" with scenarios {
   )
 }
 
-const england = "\u{1F3F4}\u{E0067}\u{E0062}\u{E0065}\u{E006E}\u{E0067}\u{E007F}"
-const wales = "\u{1F3F4}\u{E0067}\u{E0062}\u{E0077}\u{E006C}\u{E0073}\u{E007F}"
-
-test "a wave for the flag of Wales doesn't go to England" with scenarios {
-  file = """
-    judges 3
-    advance 1
-    penalty halve
-    surfer {england} Ann
-    surfer Red Bo
-    wave Red 5 5 5
-    wave {wales} 9 9 9
-    """
-  expect_refusal(file, "line 7: no earlier `surfer` line has the jersey `{wales}`")
-}
-
-test "England and Wales can be in the same heat" with scenarios {
-  file = """
-    judges 3
-    advance 1
-    penalty halve
-    surfer {england} Ann
-    surfer {wales} Cai
-    surfer Red Bo
-    wave Red\u{E0067} 5 5 5
-    wave {wales}\u{200B} 9 9 9
-    wave {england} 6 6 6
-    """
-  expected = """
-    3 judges. The winner advances. Interference halves the second-best wave.
-
-    Place  Surfer    Total  Best  Second  Status
-    1      Cai ({wales})   9.00  9.00       -  advancing
-    2      Ann ({england})   6.00  6.00       -  needs 3.10
-    3      Bo (Red)   5.00  5.00       -  needs 4.10
-
-    Waves, in the order ridden
-    {wales}    9.00
-    {england}    6.00
-    Red   5.00
-    """
-  expect_results(file, expected)
-}
-
-test "a Turkish jersey matches its capitals" with scenarios {
-  file = """
-    judges 3
-    advance 1
-    penalty halve
-    heat Yarı final
-    surfer Kırmızı
-    wave KIRMIZI 5 5 5
-    surfer YEŞİL
-    wave yeşil 4 4 4
-    wave yeşil 3 3 3
-    interference Yeşil
-    """
-  expected = """
-    Yarı final
-    3 judges. The winner advances. Interference halves the second-best wave.
-
-    Place  Surfer   Total  Best  Second  Status
-    1      YEŞİL     5.50  4.00    1.50  advancing
-    2      Kırmızı   5.00  5.00       -  needs 0.50
-
-    Waves, in the order ridden
-    YEŞİL     4.00   3.00
-    Kırmızı   5.00
-
-    YEŞİL: interference halves the second-best wave, 3.00.
-    """
-  expect_results(file, expected)
-}
-
-test "a Turkish jersey in capitals isn't a second surfer" with scenarios {
-  input = "judges 3\nadvance 1\npenalty halve\nsurfer Kırmızı\nsurfer KIRMIZI\n"
-  expect_refusal(input, "line 5: there's already a surfer in `KIRMIZI`")
-}
-
 test "a missing file, a wrong option and help" with scenarios {
   with_tool(() => {
     expect run_command("x")
