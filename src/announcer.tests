@@ -1,4 +1,6 @@
+import server/scenarios
 import ./helpers { advances_after, announcer_lines, heat_of, marks_adding_up_to, typed }
+import ./main { expect_results }
 import ./model { Event }
 
 test "a surfer who is advancing is told what would take the lead" {
@@ -140,6 +142,93 @@ test "a surfer with no rival left is in the lead, even without a wave" {
   file = "judges 3\nadvance 1\npenalty halve\nsurfer A\n" + "interference A\n".repeat(2)
   expect announcer_lines(file) == ["A: disqualified."]
   expect announcer_lines(file + "surfer B") == ["B: in the lead.", "A: disqualified."]
+}
+
+test "before the first wave, everyone needs the lowest score" with scenarios {
+  file = """
+    judges 5
+    advance 1
+    penalty halve
+    surfer Red
+    surfer Blue
+    """
+  expected = """
+    5 judges. The winner advances. Interference halves the second-best wave.
+
+    Place    Surfer  Total  Best  Second  Status
+    1 (tie)  Red      0.00     -       -  tied at the cut, needs 0.03
+    1 (tie)  Blue     0.00     -       -  tied at the cut, needs 0.03
+
+    What each surfer needs
+    Red: for 1st (to advance), needs 0.03.
+    Blue: for 1st (to advance), needs 0.03.
+    """
+  expect_results(file, expected, "--announce")
+}
+
+test "a heat of six, with a tie at the cut that is behind on countback" with scenarios {
+  file = """
+    judges 3
+    advance 2
+    penalty halve
+    surfer Red
+    surfer Blue
+    surfer White
+    surfer Green
+    surfer Black
+    surfer Pink
+    wave Red 8 8 8
+    wave Red 4 4 4
+    wave Blue 6 6 6
+    wave Blue 6 6 6
+    wave White 6 6 6
+    wave White 6 6 6
+    wave Green 5 5 5
+    wave Black 3 3 3
+    wave Pink 1 1 1
+    """
+  expected = """
+    3 judges. The top 2 advance. Interference halves the second-best wave.
+
+    Place    Surfer  Total  Best  Second  Status
+    1        Red     12.00  8.00    4.00  advancing
+    2 (tie)  Blue    12.00  6.00    6.00  tied at the cut, needs 0.10
+    2 (tie)  White   12.00  6.00    6.00  tied at the cut, needs 0.10
+    4        Green    5.00  5.00       -  needs 7.00
+    5        Black    3.00  3.00       -  needs 9.00
+    6        Pink     1.00  1.00       -  no single wave is enough
+
+    Waves, in the order ridden
+    Red     8.00   4.00
+    Blue    6.00   6.00
+    White   6.00   6.00
+    Green   5.00
+    Black   3.00
+    Pink    1.00
+
+    Blue: behind Red on countback.
+    White: behind Red on countback.
+
+    What each surfer needs
+    Red: in the lead.
+    Blue: for 2nd (to advance), needs 0.10.
+    Blue: for 1st, needs 6.10.
+    White: for 2nd (to advance), needs 0.10.
+    White: for 1st, needs 6.10.
+    Green: for 3rd, needs 7.00.
+    Green: for 2nd (to advance), needs 7.00.
+    Green: for 1st, needs 7.10.
+    Black: for 4th, needs 2.10.
+    Black: for 3rd, needs 9.00.
+    Black: for 2nd (to advance), needs 9.00.
+    Black: for 1st, needs 9.00.
+    Pink: for 5th, needs 2.10.
+    Pink: for 4th, needs 4.10.
+    Pink: for 3rd, needs two waves of 6.00, or any two that bring the total to 12.00.
+    Pink: for 2nd (to advance), needs two waves of 6.00, or any two that bring the total to 12.00.
+    Pink: for 1st, needs two waves of 6.10, or any two that bring the total to 12.10.
+    """
+  expect_results(file, expected, "--announce")
 }
 
 test "places are English ordinals" {

@@ -3,7 +3,7 @@ import server/scenarios
 import ./heat { Surfer }
 import ./heat_file { parse }
 import ./helpers { complaint, complaint_about, heat_from, single_spaced, start }
-import ./main { expect_refusal }
+import ./main { expect_refusal, expect_results }
 import ./model { Event }
 import ./report { report }
 
@@ -22,6 +22,36 @@ test "a no-break or wide space separates words as a plain one does" {
 
   file = "{start} \n # A note.\nsurfer Blue Kai Mahoe\nwave Red 7 7.5 - 8 7.5 \n"
   expect parse(file.replace(" ", space)) == parse(file)
+}
+
+test "a file from another editor gets its results" with scenarios {
+  lines = [
+    "\u{FEFF}# Saved by another editor.",
+    "HEAT Round 1, heat #4",
+    "",
+    "Judges\t5",
+    "  advance 1",
+    "penalty HALVE",
+    "surfer Red Ana\u{A0}Souza",
+    "surfer Blue Kai   Mahoe #7",
+    "  # First set.",
+    "wave RED\t7 7.5 7.5 8 7.5",
+    "Wave blue 6 6.5 6.5 6.6 7",
+  ]
+  file = lines.join("\r\n")
+  expected = """
+    Round 1, heat #4
+    5 judges. The winner advances. Interference halves the second-best wave.
+
+    Place  Surfer               Total  Best  Second  Status
+    1      Ana Souza (Red)       7.50  7.50       -  advancing
+    2      Kai Mahoe #7 (Blue)   6.53  6.53       -  needs 1.00
+
+    Waves, in the order ridden
+    Red    7.50
+    Blue   6.53
+    """
+  expect_results(file, expected, "-")
 }
 
 // Invisible characters

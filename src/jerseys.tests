@@ -49,6 +49,13 @@ test "an invisible character doesn't make another jersey" {
   expect complaint_about("surfer \u{200B}").starts_with("line 5: expected `surfer JERSEY`")
 }
 
+test "a complaint gives a repeated jersey as it was typed, and an unknown one as it's seen" {
+  expect complaint_about("surfer Re\u{200B}d")
+    == "line 5: there's already a surfer in `Re\u{200B}d`"
+  expect complaint_about(each("wave Bl\u{200B}ue 5 5 5 5 5", "interference Bl\u{200B}ue"))
+    == "line 5: no earlier `surfer` line has the jersey `Blue`"
+}
+
 // Each of these looks different from the rest. `tags` is its tag characters, written in ASCII.
 table Emblem | base: Str   | tags: Str {
   letter     | "R"         | ""
@@ -99,6 +106,15 @@ test "a flag's tags end at the first character that isn't one" {
   expect_jerseys(wales, broken, are_one: false)
   expect_jerseys("\u{1F3F4}", broken, are_one: true)
   expect_jerseys(wales, "{wales}\u{E0067}", are_one: false)
+}
+
+test "a wave for a broken flag of Wales is for the plain black flag" with scenarios {
+  wales = Emblem.wales.text()
+  broken = wales.replace("\u{1F3F4}", "\u{1F3F4}\u{200B}")
+  expect_refusal(
+    "judges 3\nadvance 1\npenalty halve\nsurfer {wales} Cai\nwave {broken} 5 5 5\n",
+    "line 5: no earlier `surfer` line has the jersey `\u{1F3F4}`",
+  )
 }
 
 test "a wave for the flag of Wales doesn't go to England" with scenarios {

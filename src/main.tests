@@ -67,10 +67,22 @@ test "a mistake gives its line, and no results" with scenarios {
   )
 }
 
+test "a rule that was left out has no line to give, and no results" with scenarios {
+  expect_refusal(
+    "judges 3\nadvance 1\nsurfer Red\nwave Red 5 5 5\n",
+    "the file needs the line `penalty halve` or `penalty remove`",
+  )
+}
+
 test "a missing file, a wrong option and help" with scenarios {
   with_tool(() => {
     expect run_command("x")
       == CommandResult { exit_code: 2, stderr: "heatscore: \"x\": no such file or folder\n" }
+    expect run_command("--announce missing.heat") == CommandResult {
+      exit_code: 2,
+      stderr: "heatscore: \"missing.heat\": no such file or folder\n",
+    }
+
     expect run_command("--wrong").exit_code == 2
     expect run_command("--help").stdout.contains("penalty halve")
     expect run_command("--help").stdout.contains("limit 10")

@@ -6,7 +6,7 @@ import ./helpers {
   advances_after, complaint, complaint_about, heat_of, report_lines, single_spaced, start, typed,
   wave_from,
 }
-import ./main { expect_refusal }
+import ./main { expect_refusal, expect_results }
 import ./model { Event }
 import ./report { report }
 import ./results { tabulate }
@@ -104,6 +104,32 @@ test "the note on a missing mark says what stood in for it" {
   expect report_lines("judges 5\nadvance 1\npenalty halve\nsurfer A\nwave A 7 7 7 0 -")
       .last_items(3)
     == ["A   7.00", "", "A: wave 1 uses 7.0 for 1 missing mark."]
+}
+
+test "two missing marks of six have one stand-in, and a half rounds up" with scenarios {
+  file = """
+    judges 6
+    advance 1
+    penalty halve
+    surfer Red
+    surfer Blue
+    wave Red 0 6 6 6 6.1 10
+    wave Blue - 2 5 - 5.5 9
+    """
+  expected = """
+    6 judges. The winner advances. Interference halves the second-best wave.
+
+    Place  Surfer  Total  Best  Second  Status
+    1      Red      6.03  6.03       -  advancing
+    2      Blue     5.28  5.28       -  needs 0.78
+
+    Waves, in the order ridden
+    Red    6.03
+    Blue   5.28
+
+    Blue: wave 1 uses 5.3 for 2 missing marks.
+    """
+  expect_results(file, expected)
 }
 
 test "three marks of four still drop their extremes, and aren't flagged" {

@@ -1,4 +1,6 @@
+import server/scenarios
 import ./helpers { heat_of, report_lines, single_spaced }
+import ./main { expect_results }
 import ./model { Event }
 
 test "ties, removed waves and a disqualification" {
@@ -65,6 +67,39 @@ test "the ranking follows the rounded scores that are shown" {
     "1      B       11.07  6.07    5.00  advancing",
     "2      A       11.06  7.03    4.03  advancing",
   ]
+}
+
+test "an offender can win a countback on a third wave that is better than their halved one"
+    with scenarios {
+  file = """
+    judges 3
+    advance 1
+    penalty halve
+    surfer Blue
+    surfer Red
+    wave Red 8 8 8
+    wave Red 6 6 6
+    wave Red 4 4 4
+    interference Red
+    wave Blue 8 8 8
+    wave Blue 3 3 3
+    wave Blue 3 3 3
+    """
+  expected = """
+    3 judges. The winner advances. Interference halves the second-best wave.
+
+    Place  Surfer  Total  Best  Second  Status
+    1      Red     11.00  8.00    3.00  advancing
+    2      Blue    11.00  8.00    3.00  needs 3.10
+
+    Waves, in the order ridden
+    Red    8.00   6.00   4.00
+    Blue   8.00   3.00   3.00
+
+    Red: interference halves the second-best wave, 6.00.
+    Blue: behind Red on countback.
+    """
+  expect_results(file, expected)
 }
 
 test "a disqualification says how many interferences there were" {
