@@ -1,7 +1,8 @@
 // Reads a heat file. README.md describes the format.
-import unicode
 import ./cards { Penalty, WaveLimit }
+import ./characters { Word, as_typed, first_forbidden_char, split_words }
 import ./heat { Heat, Rules, StandIn, Surfer, Wave }
+import ./jerseys { jersey_key }
 import ./ranking { Places }
 import ./scoring { Mark, PanelSize, Tenths, stand_in_mark, wave_score, with_stand_ins }
 
@@ -78,96 +79,65 @@ pub fn parse(input: [u8]) -> Heat {
 }
 
 fn Draft.add_line(edit self, line: [u8]) {
+  words = read_words(line)
+  if words.is_empty() or words[0].seen.starts_with("#") { return }
+  @add_entry(parse_keyword(words[0].seen), words[1..])
+}
+
+fn read_words(line: [u8]) -> List<Word> {
   text = line.trim().utf8() else fail Problem.not_utf8
+  if first_forbidden_char(text) is some(c) { fail Problem.forbidden_char(c) }
+  split_words(text)
+}
 
-  // A control character could hide one line inside another, or garble the scorer's terminal.
-  for c in text.chars {
-    if c != '\t' and c.is_unsafe_to_print() { fail Problem.forbidden_char(c) }
-  }
+fn parse_keyword(word: Str) -> Keyword {
+  Keyword.from_name(word.lower_ascii()) else fail Problem.unknown_keyword(word)
+}
 
-  // A line means what the scorer sees. Titles, jerseys and names are still shown as they were
-  // typed, since some scripts and emoji need their invisible joiners.
-  typed = unicode.words(text).filter(word => not visible(word).is_empty())
-  words = typed.map(visible)
-  if words.is_empty() or words[0].starts_with("#") { return }
-
-  keyword = Keyword.from_name(words[0].lower_ascii()) else fail Problem.unknown_keyword(words[0])
+// `words` are those that follow the keyword.
+fn Draft.add_entry(edit self, keyword: Keyword, words: [Word]) {
   malformed = Problem.malformed(keyword)
-  match (keyword, words[1..]) {
+  match (keyword, words) {
     (:heat, _) if not @surfers.is_empty() => fail Problem.title_after_surfers
-    (:heat, [_, ..]) => set_once(edit @title, typed[1..].join(" "), keyword)
+    (:heat, [_, ..]) => set_once(edit @title, as_typed(words), keyword)
     (:judges, [count]) => set_once(edit @judges, parse_judges(count) else fail malformed, keyword)
     (:advance, [count]) => set_once(edit @places, parse_places(count) else fail malformed, keyword)
-    (:penalty, [name]) =>
-      set_once(edit @penalty, Penalty.from_name(name.lower_ascii()) else fail malformed, keyword)
+    (:penalty, [name]) => set_once(edit @penalty, parse_penalty(name) else fail malformed, keyword)
     (:limit, [count]) => set_once(edit @limit, parse_limit(count) else fail malformed, keyword)
-    (:surfer, [_, ..]) => @add_surfer(typed[1], typed[2..].join(" "))
-    (:wave, [jersey, ..]) => @add_wave(jersey, words[2..])
+    (:surfer, [jersey, ..]) => @add_surfer(jersey, as_typed(words[1..]))
+    (:wave, [jersey, ..]) => @add_wave(jersey, words[1..])
     (:interference, [jersey]) => @surfer(jersey).interferences += 1
     else => fail malformed
   }
 }
-
-const black_flag = '\u{1F3F4}'
-
-// The tags that directly follow a black flag can be seen, since they turn it into another flag,
-// such as that of Wales.
-fn visible(word: Str) -> Text {
-  var text = "", is_in_flag = false
-  for c in word.chars {
-    is_in_flag = c == black_flag or (is_in_flag and c is '\u{E0020}'..='\u{E007F}')
-    if is_in_flag or not unicode.is_default_ignorable(c) { text.push_char(c) }
-  }
-
-  text
-}
-
-const dot_above = '\u{307}'
-
-// Turkish pairs I with ı and İ with i, so all four are one letter. Once its accents are split off,
-// İ is an i and a dot.
-fn jersey_key(jersey: Str) -> Text {
-  folded = unicode.name_key(visible(jersey))
-  if folded.is_ascii() { return folded }  // Most jerseys are, and this is run for every wave.
-
-  var key = "", is_on_i = false
-  for c in unicode.nfd(folded).chars {
-    if is_on_i and c == dot_above { continue }
-    is_on_i = c is 'i' | 'ı' or (is_on_i and goes_before_dot(c))
-    key.push_char(if c == 'ı' { 'i' } else { c })
-  }
-
-  key
-}
-
-// Whether this is an accent, such as a dot below, that Unicode puts between a letter and its dot.
-fn goes_before_dot(c: Char) -> Bool { unicode.nfd("{dot_above}{c}") == "{c}{dot_above}" }
 
 fn set_once<T>(edit setting: T?, take value: T, keyword: Keyword) {
   if setting is not none { fail Problem.repeated(keyword) }
   setting = value
 }
 
-fn parse_judges(word: Str) -> PanelSize? { PanelSize.of(try word.to_int()) }
+fn parse_judges(word: Word) -> PanelSize? { PanelSize.of(try word.seen.to_int()) }
 
-fn parse_places(word: Str) -> Places? { Places.of(try word.to_int()) }
+fn parse_places(word: Word) -> Places? { Places.of(try word.seen.to_int()) }
 
-fn parse_limit(word: Str) -> WaveLimit? { WaveLimit.of(try word.to_int()) }
+fn parse_penalty(word: Word) -> Penalty? { Penalty.from_name(word.seen.lower_ascii()) }
 
-fn Draft.add_surfer(edit self, jersey: Str, name: Str) {
+fn parse_limit(word: Word) -> WaveLimit? { WaveLimit.of(try word.seen.to_int()) }
+
+fn Draft.add_surfer(edit self, jersey: Word, name: Str) {
   key = jersey_key(jersey)
-  if @surfers.has(key) { fail Problem.repeated_jersey(jersey) }
-  @surfers[key] = Surfer { jersey, name }
+  if @surfers.has(key) { fail Problem.repeated_jersey(jersey.typed) }
+  @surfers[key] = Surfer { jersey: jersey.typed, name }
 }
 
-fn Draft.surfer(self, jersey: Str) -> edit Surfer fails Problem {
-  @surfers.get(jersey_key(jersey)) else fail Problem.unknown_jersey(jersey)
+fn Draft.surfer(self, jersey: Word) -> edit Surfer fails Problem {
+  @surfers.get(jersey_key(jersey)) else fail Problem.unknown_jersey(jersey.seen)
 }
 
-fn Draft.add_wave(edit self, jersey: Str, words: [Str]) {
+fn Draft.add_wave(edit self, jersey: Word, marks: [Word]) {
   judges = @judges else fail Problem.wave_before_judges
   edit surfer = @surfer(jersey)
-  surfer.waves.push(parse_wave(words, judges))
+  surfer.waves.push(parse_wave(marks.map(mark => mark.seen[..]), judges))
 }
 
 fn parse_wave(words: [Str], judges: PanelSize) -> Wave {

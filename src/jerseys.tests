@@ -1,5 +1,4 @@
 // Which jerseys are the same, and so whose wave or interference a line records.
-import unicode
 import server/scenarios
 import ./characters { Invisible }
 import ./heat { Surfer, Wave }
