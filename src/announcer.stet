@@ -106,7 +106,7 @@ fn wording(need: Need) -> Text {
     :two_waves(score, some(total)) =>
       "needs two waves of {score}, or any two that bring the total to {total}"
     :two_waves(score, none) => "needs two waves of {score}"
-    :out_of_reach => "no two waves are enough"
+    :two_waves_fall_short => "no two waves are enough"
     :last_wave_falls_short => "one wave left, and a 10 isn't enough"
     :no_waves_left => "no waves left"
   }
@@ -133,7 +133,7 @@ pub proof fn the_lines_keep_to_the_limit(surfer: Surfer, rivals: [Card], rules: 
     if call is :chasing(_, need) {
       match need {
         :one_wave(_) => if rules.limit is some(most) { surfer.waves.size + 1 <= most }
-        :two_waves(_, _) | :out_of_reach => if rules.limit is some(most) {
+        :two_waves(_, _) | :two_waves_fall_short => if rules.limit is some(most) {
           surfer.waves.size + 2 <= most
         }
         :last_wave_falls_short => rules.limit is some(most) and surfer.waves.size + 1 == most
@@ -163,8 +163,7 @@ pub proof fn the_lines_agree_with_the_standings(heat: Heat, at: Size, entered: S
 
   // Only a surfer who isn't advancing needs the last place that goes through, and they're asked for
   // the same single wave as in their row.
-  claim (row.standing.status is :tied_for_last_place | :trailing)
-    == has_line_for(heat.rules.places, told)
+  claim (row.standing.status is :tied_at_cut | :trailing) == has_line_for(heat.rules.places, told)
   claim every call in told {
     if call is :chasing(place, need) and place == heat.rules.places {
       if need is :one_wave(score) { row.needed == score } else { row.needed is none }

@@ -274,7 +274,7 @@ test "adding the announced waves to the file gets the place, and the next score 
       (score, count) = match need {
         :one_wave(once) => (once, 1)
         :two_waves(twice, _) => (twice, 2)
-        :out_of_reach | :last_wave_falls_short | :no_waves_left => {
+        :two_waves_fall_short | :last_wave_falls_short | :no_waves_left => {
           expect not advances_after(lines, row.surfer.jersey, marks_scoring(10, event.judges), 2)
           continue
         }

@@ -266,7 +266,8 @@ test "a surfer with one wave left is asked for one, but never for two" {
 
 test "two waves are said not to be enough only to a surfer who may ride them" {
   perfect = clean([10.00, 10.00])
-  expect to_lead(Card.new([], :clean, limit: each(2, Int.max_value())), perfect) == :out_of_reach
+  expect to_lead(Card.new([], :clean, limit: each(2, Int.max_value())), perfect)
+    == :two_waves_fall_short
   expect to_lead(Card.new([0.00], :clean, limit: 2), perfect) == :last_wave_falls_short
 }
 

@@ -99,7 +99,7 @@ pub proof fn order_of_rivals_is_ignored(
 pub type Need =
   | one_wave(Score)
   | two_waves(score: Score, total: Points?)
-  | out_of_reach           // They may ride two more waves, but even 10s wouldn't do.
+  | two_waves_fall_short   // They may ride two more waves, but even 10s wouldn't do.
   | last_wave_falls_short  // They may ride just one more, and a 10 wouldn't do.
   | no_waves_left
 
@@ -108,7 +108,7 @@ pub type Need =
 pub fn need_for(card: Card, rivals: [Card], place: Places, judges: PanelSize) -> Need {
   claim (result is :one_wave(_)) == advances(card.with_wave(10), rivals, place)
   claim if card.with_wave(10).with_wave(10) returns perfect {
-    (result is :out_of_reach | :last_wave_falls_short | :no_waves_left)
+    (result is :two_waves_fall_short | :last_wave_falls_short | :no_waves_left)
       == not advances(perfect, rivals, place)
   } by {
     // Two perfect waves do at least as well as one.
@@ -123,7 +123,9 @@ pub fn need_for(card: Card, rivals: [Card], place: Places, judges: PanelSize) ->
   // The answer speaks of two waves only if both would count, and of fewer left only if that's so.
   claim match result {
     :one_wave(_) => true
-    :two_waves(_, _) | :out_of_reach => if card.limit is some(most) { card.waves.size + 2 <= most }
+    :two_waves(_, _) | :two_waves_fall_short => if card.limit is some(most) {
+      card.waves.size + 2 <= most
+    }
     :last_wave_falls_short => card.limit == card.waves.size + 1
     :no_waves_left => card.is_full()
   }
@@ -139,7 +141,7 @@ pub fn need_for(card: Card, rivals: [Card], place: Places, judges: PanelSize) ->
   if needed_score(card, rivals, place, judges) is some(score) { return :one_wave(score) }
   if card.is_full() { return :no_waves_left }
   if card.has_one_wave_left() { return :last_wave_falls_short }
-  score = needed_twice(card, rivals, place, judges) else return :out_of_reach
+  score = needed_twice(card, rivals, place, judges) else return :two_waves_fall_short
   :two_waves(score, sure_total(card, rivals, place, judges))
 }
 
@@ -338,7 +340,7 @@ pub proof fn the_announced_need_is_the_truth(
       and if total is some(sure) and after_two.total() >= sure {
         advances(after_two, rivals, place)
       }
-    :out_of_reach | :last_wave_falls_short | :no_waves_left =>
+    :two_waves_fall_short | :last_wave_falls_short | :no_waves_left =>
       not advances(after_one, rivals, place) and not advances(after_two, rivals, place)
   }
 

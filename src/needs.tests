@@ -59,8 +59,9 @@ test "the penalty falls on one of the two new waves" {
 test "two perfect waves may be just enough, or not enough" {
   perfect = clean([10.00, 10.00])
   expect to_lead(clean([0.03]), perfect) == :two_waves(10.00, 20.00)
-  expect to_lead(clean([]), perfect) == :out_of_reach
-  expect to_lead(Card.new([10.00], :penalized(:halve)), clean([8.00, 7.03])) == :out_of_reach
+  expect to_lead(clean([]), perfect) == :two_waves_fall_short
+  expect to_lead(Card.new([10.00], :penalized(:halve)), clean([8.00, 7.03]))
+    == :two_waves_fall_short
 }
 
 test "matching a total is sure only if every way of matching it wins the countback" {

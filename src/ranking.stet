@@ -46,7 +46,7 @@ pub fn advances(card: Card, rivals: [Card], places: Places) -> Bool {
   not card.is_disqualified() and rivals.count(rival => not is_ahead(card, rival)) < places
 }
 
-pub type Status = advancing | tied_for_last_place | trailing | disqualified
+pub type Status = advancing | tied_at_cut | trailing | disqualified
 
 // Whether both surfers are still in the heat, and none of their waves separates them.
 pub spec fn is_level(a: Card, b: Card) -> Bool {
@@ -73,14 +73,14 @@ pub fn standing(card: Card, rivals: [Card], places: Places) -> Standing {
   spec level = rivals.count(rival => is_level(card, rival))
   claim match result.status {
     :advancing => result.place + level <= places
-    :tied_for_last_place => result.place <= places < result.place + level
+    :tied_at_cut => result.place <= places < result.place + level
     :trailing => places < result.place
     :disqualified => true
   }
 
   // Nobody advances from below the cut, and only a tie holds back someone who's above it.
   claim if result.status is :advancing { result.place <= places }
-  claim if result.status is :tied_for_last_place { result.is_tied }
+  claim if result.status is :tied_at_cut { result.is_tied }
 
   // Each rival is ahead, level or behind, and only one of those.
   prove every rival in rivals {
@@ -98,7 +98,7 @@ pub fn standing(card: Card, rivals: [Card], places: Places) -> Standing {
   } else if advances(card, rivals, places) {
     :advancing
   } else if place <= places {
-    :tied_for_last_place
+    :tied_at_cut
   } else {
     :trailing
   }

@@ -32,10 +32,10 @@ test "a disqualified surfer is last, and doesn't advance even into an empty plac
 test "tied surfers share a place, and advance only if there's room for all of them" {
   cards = [clean([5.00]), clean([9.00]), clean([1.00]), clean([5.00])]
   expect standings(cards, 2) == [
-    Standing { place: 2, is_tied: true, status: :tied_for_last_place },
+    Standing { place: 2, is_tied: true, status: :tied_at_cut },
     Standing { place: 1, is_tied: false, status: :advancing },
     Standing { place: 4, is_tied: false, status: :trailing },
-    Standing { place: 2, is_tied: true, status: :tied_for_last_place },
+    Standing { place: 2, is_tied: true, status: :tied_at_cut },
   ]
   expect standings(cards, 3).map(row => row.status is :advancing) == [true, true, false, true]
 }

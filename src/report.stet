@@ -100,7 +100,7 @@ fn counted(row: Row, rank: Size) -> Text {
 
 fn status(row: Row) -> Text {
   claim (result == "advancing") == (row.standing.status is :advancing)
-  claim if row.standing.status is :tied_for_last_place | :trailing {
+  claim if row.standing.status is :tied_at_cut | :trailing {
     match row.needed {
       some(score) => result.ends_with("needs {score}")
       none if row.card.is_full() => result.ends_with("no waves left")
@@ -116,7 +116,7 @@ fn status(row: Row) -> Text {
 
   match row.standing.status {
     :advancing => "advancing"
-    :tied_for_last_place => "tied at the cut, {need}"
+    :tied_at_cut => "tied at the cut, {need}"
     :trailing => need
     :disqualified => "disqualified"
   }
@@ -131,7 +131,7 @@ spec fn is_told(text: Str, words: Str) -> Bool {
 pub proof fn the_status_keeps_to_the_limit(heat: Heat, at: Size, row: Row) {
   require at < heat.surfers.size, is_row_of(row, heat, at)
 
-  spec is_chasing = row.standing.status is :tied_for_last_place | :trailing
+  spec is_chasing = row.standing.status is :tied_at_cut | :trailing
   spec is_used_up = heat.rules.limit is some(most) and row.surfer.waves.size >= most
   claim is_told(status(row), "no waves left") == (is_chasing and is_used_up)
   claim is_told(status(row), "no single wave is enough")
