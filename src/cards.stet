@@ -15,11 +15,6 @@ pub table sanction_for(interferences: Size, penalty: Penalty) -> Sanction {
 // How many of each surfer's waves count, in an event that has a limit.
 pub type WaveLimit = Int where it >= 2
 
-// `index` is 0 for the first wave that a surfer rides.
-pub fn is_over_limit(index: Size, limit: WaveLimit?) -> Bool {
-  limit is some(most) and index >= most
-}
-
 pub type Card {
   pub readonly waves: List<Score>,
   pub readonly sanction: Sanction,
@@ -41,18 +36,19 @@ pub fn Card.new(scores: [Score], sanction: Sanction, limit: WaveLimit? = none) -
   Card { waves: counting.sorted_by(score => -score.units), sanction, limit }
 }
 
-// Whether the surfer's next wave would be over the limit.
-pub fn Card.is_full(self) -> Bool { is_over_limit(@waves.size, @limit) }
-
-pub fn Card.has_one_wave_left(self) -> Bool { @limit == @waves.size + 1 }
+// Whether the surfer's next `count` waves would all be within the limit.
+pub fn Card.has_waves_left(self, count: Size) -> Bool {
+  most = @limit else return true
+  @waves.size + count <= most
+}
 
 // The card as it would be after one more wave.
 pub fn Card.with_wave(self, score: Score) -> Card {
   claim result.sanction == @sanction and result.limit == @limit
-  claim if @is_full() { identical(result, self) }
+  claim if not @has_waves_left(1) { identical(result, self) }
 
   // Otherwise the new wave slots in below the better ones, and pushes the rest down a rank.
-  claim if not @is_full() {
+  claim if @has_waves_left(1) {
     is_permutation(result.waves, @waves + [score])
       and result.wave(0) == max(@wave(0), score)
       and every rank in 0..@waves.size {
@@ -60,7 +56,7 @@ pub fn Card.with_wave(self, score: Score) -> Card {
       }
   }
 
-  if @is_full() { return self }
+  if not @has_waves_left(1) { return self }
   var waves = @waves
   waves.insert(@waves.find_where(wave => wave < score) else @waves.size, score)
   Card { waves, sanction: @sanction, limit: @limit }

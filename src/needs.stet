@@ -127,7 +127,7 @@ pub fn need_for(card: Card, rivals: [Card], place: Places, judges: PanelSize) ->
       card.waves.size + 2 <= most
     }
     :last_wave_falls_short => card.limit == card.waves.size + 1
-    :no_waves_left => card.is_full()
+    :no_waves_left => not card.has_waves_left(1)
   }
 
   spec single = needed_score(card, rivals, place, judges)
@@ -139,8 +139,8 @@ pub fn need_for(card: Card, rivals: [Card], place: Places, judges: PanelSize) ->
   }
 
   if needed_score(card, rivals, place, judges) is some(score) { return :one_wave(score) }
-  if card.is_full() { return :no_waves_left }
-  if card.has_one_wave_left() { return :last_wave_falls_short }
+  if not card.has_waves_left(1) { return :no_waves_left }
+  if not card.has_waves_left(2) { return :last_wave_falls_short }
   score = needed_twice(card, rivals, place, judges) else return :two_waves_fall_short
   :two_waves(score, sure_total(card, rivals, place, judges))
 }

@@ -1,7 +1,7 @@
 // Lays out a heat's results for the scorer. It prints the ranking's own numbers, and rounds
 // nothing.
 import unicode
-import ./cards { Penalty, WaveLimit, is_over_limit }
+import ./cards { Penalty, WaveLimit }
 import ./heat { Heat, Rules, StandIn, Surfer }
 import ./ranking { advances }
 import ./results { Row, cards_of, is_row_of, tabulate }
@@ -103,14 +103,14 @@ fn status(row: Row) -> Text {
   claim if row.standing.status is :tied_at_cut | :trailing {
     match row.needed {
       some(score) => result.ends_with("needs {score}")
-      none if row.card.is_full() => result.ends_with("no waves left")
+      none if not row.card.has_waves_left(1) => result.ends_with("no waves left")
       none => result.ends_with("no single wave is enough")
     }
   }
 
   need: Text = match row.needed {
     some(score) => "needs {score}"
-    none if row.card.is_full() => "no waves left"
+    none if not row.card.has_waves_left(1) => "no waves left"
     none => "no single wave is enough"
   }
 
@@ -169,9 +169,10 @@ fn notes(rows: [Row], rules: Rules) -> Text {
       text.add("{stand_in_note(row.surfer.jersey, index, stand_in, rules.judges)}\n")
     }
 
-    for index in 0..row.surfer.waves.size {
-      if not is_over_limit(index, rules.limit) { continue }
-      text.add("{over_limit_note(row.surfer.jersey, index)}\n")
+    if rules.limit is some(most) {
+      for index in most..row.surfer.waves.size {
+        text.add("{over_limit_note(row.surfer.jersey, index)}\n")
+      }
     }
   }
 
