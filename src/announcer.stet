@@ -166,7 +166,12 @@ pub proof fn the_lines_agree_with_the_standings(heat: Heat, at: Size, entered: S
   claim (row.standing.status is :tied_at_cut | :trailing) == has_line_for(heat.rules.places, told)
   claim every call in told {
     if call is :chasing(place, need) and place == heat.rules.places {
-      if need is :one_wave(score) { row.needed == score } else { row.needed is none }
+      match need {
+        :one_wave(score) => row.outlook == :chasing(:needs(score))
+        :no_waves_left => row.outlook == :chasing(:no_waves_left)
+        :two_waves(_, _) | :two_waves_fall_short | :last_wave_falls_short =>
+          row.outlook == :chasing(:falls_short)
+      }
     }
   }
 

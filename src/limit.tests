@@ -5,8 +5,7 @@ import ./helpers { announcer_lines, clean, heat_from, report_lines, to_lead, to_
 import ./main { expect_refusal, expect_results }
 import ./model { Event }
 import ./ranking { Standing }
-import ./results { tabulate }
-import ./scoring { Score }
+import ./results { Outlook, tabulate }
 
 test "a wrong limit, a second one, or a mistake in a wave over it gives no results" with scenarios {
   rules = "judges 3\nadvance 1\npenalty halve\n"
@@ -232,9 +231,9 @@ test "a heat with a limit, where even a disqualified surfer's extra wave is note
 type SmallLimit = Int where 2 <= it <= 3
 
 // What the standings say of each surfer, from first place to last.
-fn verdicts(lines: [Text]) -> List<(Text, Int, Standing, Score?)> {
+fn verdicts(lines: [Text]) -> List<(Text, Int, Standing, Outlook)> {
   tabulate(heat_from(lines))
-    .map(row => (row.surfer.jersey, row.card.total().units, row.standing, row.needed))
+    .map(row => (row.surfer.jersey, row.card.total().units, row.standing, row.outlook))
 }
 
 test "even a perfect wave over the limit changes nobody's total, place or needed score" (

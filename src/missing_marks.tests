@@ -350,8 +350,8 @@ test "the needed score is as true for a wave that only two judges mark" (any_pan
   for row in tabulate(heat_of(event)) {
     if row.standing.status is :advancing { continue }
     expect advances_after(lines, row.surfer.jersey, two_marks_of_three(200))
-      == (row.needed is not none)
-    needed = row.needed else continue
+      == (row.outlook is :chasing(:needs(_)))
+    :chasing(:needs(needed)) = row.outlook else continue
 
     // The lowest sum of two marks whose average rounds up to the needed score.
     tenths = 2 * (needed.units / 10) - 1

@@ -45,6 +45,25 @@ pub fn needed_score(card: Card, rivals: [Card], places: Places, judges: PanelSiz
   none
 }
 
+// What a surfer's next wave could do for them.
+pub type NextWave =
+  | needs(Score)
+  | falls_short  // They may ride it, but even a 10 wouldn't do.
+  | no_waves_left
+
+// Both the standings and the announcer go by this answer.
+pub fn next_wave(card: Card, rivals: [Card], places: Places, judges: PanelSize) -> NextWave {
+  spec lowest = needed_score(card, rivals, places, judges)
+  claim needed_score(card, rivals, places, judges) returns _ and match result {
+    :needs(score) => lowest == score
+    :falls_short => lowest is none and card.has_waves_left(1)
+    :no_waves_left => lowest is none and not card.has_waves_left(1)
+  }
+
+  if needed_score(card, rivals, places, judges) is some(score) { return :needs(score) }
+  if card.has_waves_left(1) { :falls_short } else { :no_waves_left }
+}
+
 // Some marks give exactly the needed score, however large the panel.
 pub proof fn the_needed_score_can_be_given(
   card: Card,
@@ -138,11 +157,15 @@ pub fn need_for(card: Card, rivals: [Card], place: Places, judges: PanelSize) ->
       and total == sure_total(card, rivals, place, judges)
   }
 
-  if needed_score(card, rivals, place, judges) is some(score) { return :one_wave(score) }
-  if not card.has_waves_left(1) { return :no_waves_left }
-  if not card.has_waves_left(2) { return :last_wave_falls_short }
-  score = needed_twice(card, rivals, place, judges) else return :two_waves_fall_short
-  :two_waves(score, sure_total(card, rivals, place, judges))
+  match next_wave(card, rivals, place, judges) {
+    :needs(score) => :one_wave(score)
+    :no_waves_left => :no_waves_left
+    :falls_short if not card.has_waves_left(2) => :last_wave_falls_short
+    :falls_short => {
+      score = needed_twice(card, rivals, place, judges) else return :two_waves_fall_short
+      :two_waves(score, sure_total(card, rivals, place, judges))
+    }
+  }
 }
 
 // The lowest score that the judges can give which would get the place if two more waves scored it.

@@ -3,6 +3,7 @@
 import unicode
 import ./cards { Penalty, WaveLimit }
 import ./heat { Heat, Rules, StandIn, Surfer }
+import ./needs { NextWave }
 import ./ranking { advances }
 import ./results { Row, cards_of, is_row_of, tabulate }
 import ./scoring { PanelSize, Points }
@@ -99,31 +100,39 @@ fn counted(row: Row, rank: Size) -> Text {
 }
 
 fn status(row: Row) -> Text {
-  claim (result == "advancing") == (row.standing.status is :advancing)
-  claim if row.standing.status is :tied_at_cut | :trailing {
-    match row.needed {
-      some(score) => result.ends_with("needs {score}")
-      none if not row.card.has_waves_left(1) => result.ends_with("no waves left")
-      none => result.ends_with("no single wave is enough")
+  claim (result == "advancing") == (row.outlook is :advancing)
+  claim if row.outlook is :chasing(need) {
+    match need {
+      :needs(score) => result.ends_with("needs {score}")
+      :falls_short => result.ends_with("no single wave is enough")
+      :no_waves_left => result.ends_with("no waves left")
     }
   }
 
-  need: Text = match row.needed {
-    some(score) => "needs {score}"
-    none if not row.card.has_waves_left(1) => "no waves left"
-    none => "no single wave is enough"
-  }
-
-  match row.standing.status {
+  match row.outlook {
     :advancing => "advancing"
-    :tied_at_cut => "tied at the cut, {need}"
-    :trailing => need
     :disqualified => "disqualified"
+    :chasing(need) if row.standing.status is :tied_at_cut => "tied at the cut, {wording(need)}"
+    :chasing(need) => wording(need)
+  }
+}
+
+fn wording(need: NextWave) -> Text {
+  match need {
+    :needs(score) => "needs {score}"
+    :falls_short => "no single wave is enough"
+    :no_waves_left => "no waves left"
   }
 }
 
 spec fn is_told(text: Str, words: Str) -> Bool {
   text == words or text.bytes == "tied at the cut, ".bytes + words.bytes
+}
+
+// A row says "advancing" just when the ranking does.
+pub proof fn the_status_agrees_with_the_standing(heat: Heat, at: Size, row: Row) {
+  require at < heat.surfers.size, is_row_of(row, heat, at)
+  claim (status(row) == "advancing") == (row.standing.status is :advancing)
 }
 
 // A surfer who has a place to chase is told that they have no waves left just when that's so.

@@ -1,19 +1,21 @@
 // Applies the ranking and the needed scores to a whole heat.
 import ./cards { Card }
 import ./heat { Heat, Rules, Surfer, Wave }
-import ./needs { needed_score }
+import ./needs { NextWave, next_wave }
 import ./ranking { Places, Standing, is_ahead, rivals_of, standing }
-import ./scoring { Mark, Score, wave_score, with_stand_ins }
+import ./scoring { Mark, wave_score, with_stand_ins }
 
-// `needed` is none for a surfer who's already advancing, and for one whom no wave would advance.
-pub data Row { surfer: Surfer, card: Card, standing: Standing, needed: Score? }
+// A surfer who is trailing or tied at the cut is chasing a place.
+pub type Outlook = advancing | disqualified | chasing(NextWave)
+
+pub data Row { surfer: Surfer, card: Card, standing: Standing, outlook: Outlook }
 
 // Everyone's card, in the file's order.
 pub spec fn cards_of(heat: Heat) -> List<Card> {
   heat.surfers.map(surfer => surfer.card(heat.rules))
 }
 
-// Whether `row` has the surfer at `at` and their own card, with the standing and the needed score
+// Whether `row` has the surfer at `at` and their own card, with the standing and the outlook
 // that this card gets against all the other cards in the heat.
 pub spec fn is_row_of(row: Row, heat: Heat, at: Size) -> Bool {
   require at < heat.surfers.size
@@ -22,11 +24,12 @@ pub spec fn is_row_of(row: Row, heat: Heat, at: Size) -> Bool {
   row.surfer == heat.surfers[at]
     and row.card == cards_of(heat)[at]
     and row.standing == standing(row.card, rivals, heat.rules.places)
-    and if row.standing.status is :advancing {
-      row.needed is none
-    } else {
-      needed_score(row.card, rivals, heat.rules.places, heat.rules.judges) returns _
-        and row.needed == needed_score(row.card, rivals, heat.rules.places, heat.rules.judges)
+    and match row.outlook {
+      :advancing => row.standing.status is :advancing
+      :disqualified => row.standing.status is :disqualified
+      :chasing(need) => row.standing.status is :tied_at_cut | :trailing
+        and next_wave(row.card, rivals, heat.rules.places, heat.rules.judges) returns _
+        and need == next_wave(row.card, rivals, heat.rules.places, heat.rules.judges)
     }
 }
 
@@ -81,13 +84,13 @@ pub fn tabulate(heat: Heat) -> List<Row> {
 
 fn row_for(surfer: Surfer, card: Card, rivals: [Card], rules: Rules) -> Row {
   current = standing(card, rivals, rules.places)
-  needed = if current.status is :advancing {
-    none
-  } else {
-    needed_score(card, rivals, rules.places, rules.judges)
+  outlook: Outlook = match current.status {
+    :advancing => :advancing
+    :disqualified => :disqualified
+    :tied_at_cut | :trailing => :chasing(next_wave(card, rivals, rules.places, rules.judges))
   }
 
-  Row { surfer, card, standing: current, needed }
+  Row { surfer, card, standing: current, outlook }
 }
 
 // Whether `after` is `before` with `wave` added for the surfer at `at`, and nothing else changed.
@@ -118,7 +121,7 @@ pub proof fn the_next_run_keeps_the_promise(
   require is_row_of(old_row, before, at), is_row_of(new_row, after, at)
   require old_row.standing.status is not :advancing
   claim (new_row.standing.status is :advancing)
-    == (old_row.needed is some(needed) and wave.score >= needed)
+    == (old_row.outlook is :chasing(:needs(needed)) and wave.score >= needed)
 
   // The rivals are as they were, and the new card is the one that the search tried.
   rivals = cards_of(before).without(at)
@@ -143,7 +146,7 @@ pub proof fn a_wave_over_the_limit_changes_nothing(
   require before.rules.limit is some(most) and before.surfers[rider].waves.size >= most
   require at < before.surfers.size, is_row_of(old_row, before, at), is_row_of(new_row, after, at)
   claim new_row.card == old_row.card and new_row.card.total() == old_row.card.total()
-  claim new_row.standing == old_row.standing and new_row.needed == old_row.needed
+  claim new_row.standing == old_row.standing and new_row.outlook == old_row.outlook
 
   heat.the_next_wave_goes_on_the_card(
     before.surfers[rider],
@@ -160,7 +163,9 @@ pub proof fn a_wave_over_the_limit_changes_nothing(
 // A surfer who has used up their waves is never told that another would advance them.
 pub proof fn no_needed_score_without_a_wave_left(heat: Heat, at: Size, row: Row) {
   require at < heat.surfers.size, is_row_of(row, heat, at)
-  claim if heat.rules.limit is some(most) and row.surfer.waves.size >= most { row.needed is none }
+  claim if heat.rules.limit is some(most) and row.surfer.waves.size >= most {
+    row.outlook is not :chasing(:needs(_))
+  }
 }
 
 proof fn rows_never_overfill(rows: [Row], cards: [Card], places: Places) {

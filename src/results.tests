@@ -12,16 +12,20 @@ test "a heat's results match the model" (event: Event) {
     expect row.standing.place == outcome.place
     expect row.standing.is_tied == outcome.is_tied
     if outcome.is_disqualified {
-      expect row.standing.status == :disqualified and row.needed is none
+      expect row.standing.status == :disqualified and row.outlook == :disqualified
       continue
     }
 
     expect row.card.total().units == outcome.total
     if outcome.advances {
-      expect row.standing.status == :advancing and row.needed is none
+      expect row.standing.status == :advancing and row.outlook == :advancing
     } else {
       expect (row.standing.status == :trailing) == (outcome.place > event.advance)
-      expect row.needed.map(score => score.units) == outcome.needed
+      expect match row.outlook {
+        :chasing(:needs(score)) => score.units == outcome.needed
+        :chasing(:falls_short | :no_waves_left) => outcome.needed is none
+        :advancing | :disqualified => false
+      }
     }
   }
 }
@@ -34,7 +38,7 @@ test "adding the needed wave to the file advances a surfer, and a tenth less doe
   for row in tabulate(heat_of(event)) {
     if row.standing.status is :advancing { continue }
     jersey = row.surfer.jersey
-    needed = row.needed else {
+    :chasing(:needs(needed)) = row.outlook else {
       expect not advances_after(lines, jersey, typed(marks_adding_up_to(100 * kept, event.judges)))
       continue
     }
