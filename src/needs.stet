@@ -5,31 +5,52 @@ import ./scoring {
   Mark, PanelSize, Points, Score, is_possible, marks_giving, possible_scores, wave_score,
 }
 
-// The lowest score that the judges can give which would advance this surfer, or none if there's no
-// such score. It tries each one against the real ranking, so it has no arithmetic of its own for
-// penalties or countbacks to get wrong.
-pub fn needed_score(card: Card, rivals: [Card], places: Places, judges: PanelSize) -> Score? {
+// Nobody is asked for more than two waves.
+pub type WaveCount = Int where 1 <= it <= 2
+
+// The card as it would be after one or two more waves that each score `score`.
+fn after_waves(card: Card, score: Score, waves: WaveCount) -> Card {
+  if waves == 1 { card.with_wave(score) } else { card.with_wave(score).with_wave(score) }
+}
+
+// The lowest score that the judges can give which would advance this surfer, if each of their next
+// `waves` waves scored it. It tries each score against the real ranking, so it has no arithmetic of
+// its own for penalties or countbacks to get wrong.
+pub fn needed_score(
+  card: Card,
+  rivals: [Card],
+  places: Places,
+  judges: PanelSize,
+  waves: WaveCount = 1,
+) -> Score? {
   claim if result is some(needed) {
-    is_possible(needed, judges) and advances(card.with_wave(needed), rivals, places)
+    is_possible(needed, judges) and advances(after_waves(card, needed, waves), rivals, places)
   }
 
   claim every score: Score {
-    if is_possible(score, judges) and advances(card.with_wave(score), rivals, places) {
+    if is_possible(score, judges) and advances(after_waves(card, score, waves), rivals, places) {
       result is some(needed) and needed <= score
     }
   }
 
   // The search made this call, so a proof can rely on the first claim without supposing that it
   // returns.
-  claim if result is some(needed) { card.with_wave(needed) returns _ }
+  claim if result is some(needed) { after_waves(card, needed, waves) returns _ }
 
-  // There's no such score only when even a perfect wave wouldn't do.
-  claim (result is none) == not advances(card.with_wave(10), rivals, places)
+  // There's no such score only when even perfect waves wouldn't do.
+  claim (result is none) == not advances(after_waves(card, 10, waves), rivals, places)
 
   // Under a limit, many surfers have no waves left, so this often saves the search.
-  if not advances(card.with_wave(10), rivals, places) {
-    prove every score: Score { not advances(card.with_wave(score), rivals, places) } by {
-      ranking.better_waves_never_hurt(card.with_wave(10), card.with_wave(score), rivals, places)
+  if not advances(after_waves(card, 10, waves), rivals, places) {
+    prove every score: Score {
+      not advances(after_waves(card, score, waves), rivals, places)
+    } by {
+      ranking.better_waves_never_hurt(
+        after_waves(card, 10, waves),
+        after_waves(card, score, waves),
+        rivals,
+        places,
+      )
     }
 
     return none
@@ -37,7 +58,7 @@ pub fn needed_score(card: Card, rivals: [Card], places: Places, judges: PanelSiz
 
   for hundredths in 0..=1000 {
     score: Score = Points.units(hundredths)
-    if is_possible(score, judges) and advances(card.with_wave(score), rivals, places) {
+    if is_possible(score, judges) and advances(after_waves(card, score, waves), rivals, places) {
       return score
     }
   }
@@ -122,20 +143,20 @@ pub type Need =
   | last_wave_falls_short  // They may ride just one more, and a 10 wouldn't do.
   | no_waves_left
 
-// Asks for as few waves as would do. A surfer gets a place if they would advance with that many
-// going through.
-pub fn need_for(card: Card, rivals: [Card], place: Places, judges: PanelSize) -> Need {
-  claim (result is :one_wave(_)) == advances(card.with_wave(10), rivals, place)
+// Asks for as few waves as would advance the surfer if `places` went through. That's what it means
+// to get a place, so 1 asks for the lead.
+pub fn need_for(card: Card, rivals: [Card], places: Places, judges: PanelSize) -> Need {
+  claim (result is :one_wave(_)) == advances(card.with_wave(10), rivals, places)
   claim if card.with_wave(10).with_wave(10) returns perfect {
     (result is :two_waves_fall_short | :last_wave_falls_short | :no_waves_left)
-      == not advances(perfect, rivals, place)
+      == not advances(perfect, rivals, places)
   } by {
     // Two perfect waves do at least as well as one.
     ranking.better_waves_never_hurt(
       card.with_wave(10).with_wave(10),
       card.with_wave(10),
       rivals,
-      place,
+      places,
     )
   }
 
@@ -149,54 +170,23 @@ pub fn need_for(card: Card, rivals: [Card], place: Places, judges: PanelSize) ->
     :no_waves_left => not card.has_waves_left(1)
   }
 
-  spec single = needed_score(card, rivals, place, judges)
-  claim needed_score(card, rivals, place, judges) returns _
+  spec single = needed_score(card, rivals, places, judges)
+  claim needed_score(card, rivals, places, judges) returns _
     and if result is :one_wave(score) { single == score } else { single is none }
   claim if result is :two_waves(score, total) {
-    score == needed_twice(card, rivals, place, judges)
-      and total == sure_total(card, rivals, place, judges)
+    score == needed_score(card, rivals, places, judges, waves: 2)
+      and total == sure_total(card, rivals, places, judges)
   }
 
-  match next_wave(card, rivals, place, judges) {
+  match next_wave(card, rivals, places, judges) {
     :needs(score) => :one_wave(score)
     :no_waves_left => :no_waves_left
     :falls_short if not card.has_waves_left(2) => :last_wave_falls_short
     :falls_short => {
-      score = needed_twice(card, rivals, place, judges) else return :two_waves_fall_short
-      :two_waves(score, sure_total(card, rivals, place, judges))
+      score = needed_score(card, rivals, places, judges, waves: 2) else return :two_waves_fall_short
+      :two_waves(score, sure_total(card, rivals, places, judges))
     }
   }
-}
-
-// The lowest score that the judges can give which would get the place if two more waves scored it.
-fn needed_twice(card: Card, rivals: [Card], place: Places, judges: PanelSize) -> Score? {
-  claim if result is some(needed) {
-    is_possible(needed, judges)
-      and advances(card.with_wave(needed).with_wave(needed), rivals, place)
-  }
-
-  claim every score: Score {
-    if is_possible(score, judges)
-        and advances(card.with_wave(score).with_wave(score), rivals, place) {
-      result is some(needed) and needed <= score
-    }
-  }
-
-  if not advances(card.with_wave(10).with_wave(10), rivals, place) {
-    prove every score: Score {
-      not advances(card.with_wave(score).with_wave(score), rivals, place)
-    } by {
-      better_pairs_never_hurt(card, score, score, 10, 10, rivals, place)
-    }
-
-    return none
-  }
-
-  for score in possible_scores(judges) {
-    if advances(card.with_wave(score).with_wave(score), rivals, place) { return score }
-  }
-
-  none
 }
 
 // Whether some two scores from this panel would bring the card's total to exactly `total`.
@@ -211,12 +201,12 @@ spec fn is_enough(
   total: Points,
   card: Card,
   rivals: [Card],
-  place: Places,
+  places: Places,
   judges: PanelSize,
 ) -> Bool {
   every first in possible_scores(judges), second in possible_scores(judges) {
     if card.with_wave(first).with_wave(second).total() >= total {
-      advances(card.with_wave(first).with_wave(second), rivals, place)
+      advances(card.with_wave(first).with_wave(second), rivals, places)
     }
   }
 }
@@ -225,53 +215,53 @@ spec fn is_sure(
   total: Points,
   card: Card,
   rivals: [Card],
-  place: Places,
+  places: Places,
   judges: PanelSize,
 ) -> Bool {
-  can_total(total, card, judges) and is_enough(total, card, rivals, place, judges)
+  can_total(total, card, judges) and is_enough(total, card, rivals, places, judges)
 }
 
 // The lowest sure total. It's none if even the highest total can lose a countback.
 //
 // There can be a million pairs of scores. But a better wave never hurts, so as the first wave gets
 // better, the second one that matters can only get lower. Each search walks along that edge.
-fn sure_total(card: Card, rivals: [Card], place: Places, judges: PanelSize) -> Points? {
-  claim if result is some(lowest) { is_sure(lowest, card, rivals, place, judges) }
+fn sure_total(card: Card, rivals: [Card], places: Places, judges: PanelSize) -> Points? {
+  claim if result is some(lowest) { is_sure(lowest, card, rivals, places, judges) }
   claim every total: Points {
-    if is_sure(total, card, rivals, place, judges) { result is some(lowest) and lowest <= total }
+    if is_sure(total, card, rivals, places, judges) { result is some(lowest) and lowest <= total }
   }
 
-  lowest_total_from(card, total_above_every_miss(card, rivals, place, judges), judges)
+  lowest_total_from(card, total_above_every_miss(card, rivals, places, judges), judges)
 }
 
 // A hundredth more than the highest total that two more waves can give without getting the place.
-fn total_above_every_miss(card: Card, rivals: [Card], place: Places, judges: PanelSize) -> Points {
-  claim is_enough(result, card, rivals, place, judges)
-  claim result == 0 or not is_enough(result - 0.01, card, rivals, place, judges)
+fn total_above_every_miss(card: Card, rivals: [Card], places: Places, judges: PanelSize) -> Points {
+  claim is_enough(result, card, rivals, places, judges)
+  claim result == 0 or not is_enough(result - 0.01, card, rivals, places, judges)
 
   scores = possible_scores(judges)
   var above: Points = 0, misses = scores.size
   for at, first in scores {
     // A second wave from `misses` up gets the place, with this first wave or any better one.
     invariant every later in at..scores.size, high in misses..scores.size {
-      advances(card.with_wave(scores[later]).with_wave(scores[high]), rivals, place)
+      advances(card.with_wave(scores[later]).with_wave(scores[high]), rivals, places)
     }
 
     // Every miss with an earlier first wave is below `above`.
     invariant every earlier in 0..at, second in scores {
       card.with_wave(scores[earlier]).with_wave(second).total() < above
-        or advances(card.with_wave(scores[earlier]).with_wave(second), rivals, place)
+        or advances(card.with_wave(scores[earlier]).with_wave(second), rivals, places)
     }
 
     after = card.with_wave(first)
-    while misses > 0 and advances(after.with_wave(scores[misses - 1]), rivals, place) {
+    while misses > 0 and advances(after.with_wave(scores[misses - 1]), rivals, places) {
       invariant 0 <= misses <= scores.size
       invariant every later in at..scores.size, high in misses..scores.size {
-        advances(card.with_wave(scores[later]).with_wave(scores[high]), rivals, place)
+        advances(card.with_wave(scores[later]).with_wave(scores[high]), rivals, places)
       }
 
       prove every later in at..scores.size {
-        advances(card.with_wave(scores[later]).with_wave(scores[misses - 1]), rivals, place)
+        advances(card.with_wave(scores[later]).with_wave(scores[misses - 1]), rivals, places)
       } by {
         better_pairs_never_hurt(
           card,
@@ -280,7 +270,7 @@ fn total_above_every_miss(card: Card, rivals: [Card], place: Places, judges: Pan
           scores[later],
           scores[misses - 1],
           rivals,
-          place,
+          places,
         )
       }
 
@@ -345,7 +335,7 @@ fn lowest_total_from(card: Card, floor: Points, judges: PanelSize) -> Points? {
 pub proof fn the_announced_need_is_the_truth(
   card: Card,
   rivals: [Card],
-  place: Places,
+  places: Places,
   first_marks: [Mark],
   second_marks: [Mark],
 ) {
@@ -355,33 +345,33 @@ pub proof fn the_announced_need_is_the_truth(
   spec second = wave_score(second_marks)
   spec after_one = card.with_wave(first)
   spec after_two = after_one.with_wave(second)
-  claim match need_for(card, rivals, place, first_marks.size) {
-    :one_wave(needed) => advances(after_one, rivals, place) == (first >= needed)
-    :two_waves(needed, total) => not advances(after_one, rivals, place)
-      and if min(first, second) >= needed { advances(after_two, rivals, place) }
-      and if max(first, second) < needed { not advances(after_two, rivals, place) }
+  claim match need_for(card, rivals, places, first_marks.size) {
+    :one_wave(needed) => advances(after_one, rivals, places) == (first >= needed)
+    :two_waves(needed, total) => not advances(after_one, rivals, places)
+      and if min(first, second) >= needed { advances(after_two, rivals, places) }
+      and if max(first, second) < needed { not advances(after_two, rivals, places) }
       and if total is some(sure) and after_two.total() >= sure {
-        advances(after_two, rivals, place)
+        advances(after_two, rivals, places)
       }
     :two_waves_fall_short | :last_wave_falls_short | :no_waves_left =>
-      not advances(after_one, rivals, place) and not advances(after_two, rivals, place)
+      not advances(after_one, rivals, places) and not advances(after_two, rivals, places)
   }
 
-  the_needed_score_is_the_truth(card, rivals, place, first_marks)
+  the_needed_score_is_the_truth(card, rivals, places, first_marks)
   scoring.every_wave_is_possible(first_marks)
   scoring.every_wave_is_possible(second_marks)
   prove possible_scores(first_marks.size).has(first)
     and possible_scores(first_marks.size).has(second)
-  prove if sure_total(card, rivals, place, first_marks.size) is some(sure)
+  prove if sure_total(card, rivals, places, first_marks.size) is some(sure)
       and after_two.total() >= sure {
-    advances(after_two, rivals, place)
+    advances(after_two, rivals, places)
   }
 
   higher = max(first, second)
-  better_pairs_never_hurt(card, first, second, higher, higher, rivals, place)
-  if needed_twice(card, rivals, place, first_marks.size) is some(needed)
+  better_pairs_never_hurt(card, first, second, higher, higher, rivals, places)
+  if needed_score(card, rivals, places, first_marks.size, waves: 2) is some(needed)
       and min(first, second) >= needed {
-    better_pairs_never_hurt(card, needed, needed, first, second, rivals, place)
+    better_pairs_never_hurt(card, needed, needed, first, second, rivals, places)
   }
 }
 
@@ -392,13 +382,13 @@ proof fn better_pairs_never_hurt(
   better_first: Score,
   better_second: Score,
   rivals: [Card],
-  place: Places,
+  places: Places,
 ) {
   require better_first >= first, better_second >= second
 
   spec pair = card.with_wave(first).with_wave(second)
   spec better = card.with_wave(better_first).with_wave(better_second)
-  claim if advances(pair, rivals, place) { advances(better, rivals, place) }
+  claim if advances(pair, rivals, places) { advances(better, rivals, places) }
 
-  ranking.better_waves_never_hurt(better, pair, rivals, place)
+  ranking.better_waves_never_hurt(better, pair, rivals, places)
 }
