@@ -1,7 +1,8 @@
 // Tells the beach announcer what each surfer needs for every place that they don't have.
+import ./announced_need { Need, need_for }
 import ./cards { Card }
 import ./heat { Heat, Rules, Surfer }
-import ./needs { Need, need_for }
+import ./needs
 import ./ranking { Places, advances, is_ahead, rivals_of }
 import ./results { Row, cards_of, is_row_of, tabulate }
 import ./scoring { PanelSize, Score }

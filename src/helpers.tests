@@ -1,10 +1,11 @@
 // What the tests of several modules and rules share.
+import ./announced_need { Need, need_for }
 import ./announcer { announcement }
 import ./cards { Card }
 import ./heat { Heat, Wave }
 import ./heat_file
 import ./model { Event }
-import ./needs { Need, need_for, needed_score }
+import ./needs { needed_score }
 import ./report { report }
 import ./results { tabulate }
 import ./scoring { Mark, PanelSize, Score, Tenths }

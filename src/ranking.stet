@@ -1,5 +1,6 @@
 // Who is ahead of whom, and who advances.
 import ./cards { Card }
+import ./scoring { Score }
 
 // How many surfers advance from the heat.
 pub type Places = Int where it >= 1
@@ -240,6 +241,24 @@ pub proof fn better_waves_never_hurt(better: Card, card: Card, rivals: [Card], p
   } by {
     ranking_is_consistent(card, better, rival)
   }
+}
+
+pub proof fn better_pairs_never_hurt(
+  card: Card,
+  first: Score,
+  second: Score,
+  better_first: Score,
+  better_second: Score,
+  rivals: [Card],
+  places: Places,
+) {
+  require better_first >= first, better_second >= second
+
+  spec pair = card.with_wave(first).with_wave(second)
+  spec better = card.with_wave(better_first).with_wave(better_second)
+  claim if advances(pair, rivals, places) { advances(better, rivals, places) }
+
+  better_waves_never_hurt(better, pair, rivals, places)
 }
 
 pub proof fn a_penalty_never_helps(clean: Card, punished: Card, rivals: [Card], places: Places) {
