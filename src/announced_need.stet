@@ -17,6 +17,9 @@ pub type Need =
 // to get a place, so 1 asks for the lead.
 pub fn need_for(card: Card, rivals: [Card], places: Places, judges: PanelSize) -> Need {
   claim (result is :one_wave(_)) == advances(card.with_wave(10), rivals, places)
+
+  // Adding a wave could run out of memory, and not every answer tries two. So `returns` limits this
+  // claim to where that card can be made.
   claim if card.with_wave(10).with_wave(10) returns perfect {
     (result is :two_waves_fall_short | :last_wave_falls_short | :no_waves_left)
       == not advances(perfect, rivals, places)
@@ -40,6 +43,8 @@ pub fn need_for(card: Card, rivals: [Card], places: Places, judges: PanelSize) -
     :no_waves_left => not card.has_waves_left(1)
   }
 
+  // The figures are the searches' own. Every answer runs the search for one wave, and `returns _`
+  // says that it came back, since its claims say nothing about a call that doesn't.
   spec single = needed_score(card, rivals, places, judges)
   claim needed_score(card, rivals, places, judges) returns _
     and if result is :one_wave(score) { single == score } else { single is none }

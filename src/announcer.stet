@@ -67,6 +67,8 @@ fn calls(card: Card, rivals: [Card], judges: PanelSize) -> List<Call> {
       and every at, call in result { call is :chasing(place, _) and place == nearest - at }
   }
 
+  // Each line has `need_for`'s answer. `returns _` says that the call came back, since its claims
+  // say nothing about one that doesn't, and the lemmas below rely on them.
   claim every call in result {
     if call is :chasing(place, need) {
       need_for(card, rivals, place, judges) returns _

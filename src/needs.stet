@@ -31,8 +31,9 @@ pub fn needed_score(
     }
   }
 
-  // The search made this call, so a proof can rely on the first claim without supposing that it
-  // returns.
+  // A claim says nothing about a call that doesn't return, and a call that grows a list, as this
+  // one does, could run out of memory. `returns _` records that the search made it and it came
+  // back, so a proof can use the first claim without supposing that.
   claim if result is some(needed) { after_waves(card, needed, waves) returns _ }
 
   // There's no such score only when even perfect waves wouldn't do.
@@ -72,6 +73,7 @@ pub type NextWave =
 
 // Both the standings and the announcer go by this answer.
 pub fn next_wave(card: Card, rivals: [Card], places: Places, judges: PanelSize) -> NextWave {
+  // This call is made below. `returns _` says that it came back, so callers can use its claims.
   spec lowest = needed_score(card, rivals, places, judges)
   claim needed_score(card, rivals, places, judges) returns _ and match result {
     :needs(score) => lowest == score

@@ -16,13 +16,16 @@ pub fn report(heat: Heat) -> Text {
   claim every surfer in heat.surfers { has_over_limit_notes(result, surfer, heat.rules.limit) }
 
   rows = tabulate(heat)
-  sections: List<Text> = [heading(heat), standings(rows), waves(rows), notes(rows, heat.rules)]
+  all_notes = notes(rows, heat.rules)
 
-  // Every surfer has a row, so their notes are in the last section, which ends the report.
-  prove every surfer in heat.surfers { has_stand_in_notes(sections[3], surfer, heat.rules.judges) }
-  prove every surfer in heat.surfers { has_over_limit_notes(sections[3], surfer, heat.rules.limit) }
+  // Every surfer has a row, so their notes are among these, which end the report.
+  prove every surfer in heat.surfers { has_stand_in_notes(all_notes, surfer, heat.rules.judges) }
+  prove every surfer in heat.surfers { has_over_limit_notes(all_notes, surfer, heat.rules.limit) }
+  spec ending = all_notes
+
+  sections: List<Text> = [heading(heat), standings(rows), waves(rows), all_notes]
   text = sections.filter(section => not section.is_empty()).join("\n")
-  prove text.ends_with(sections[3])
+  prove text.ends_with(ending)
   text
 }
 
@@ -92,10 +95,11 @@ fn standings_line(row: Row) -> List<Text> {
 
   if row.card.is_disqualified() { return ["-", surfer, "-", "-", "-", status(row)] }
   place = if row.standing.is_tied { "{row.standing.place} (tie)" } else { "{row.standing.place}" }
-  [place, surfer, "{row.card.total()}", counted(row, 0), counted(row, 1), status(row)]
+  [place, surfer, "{row.card.total()}", wave_cell(row, 0), wave_cell(row, 1), status(row)]
 }
 
-fn counted(row: Row, rank: Size) -> Text {
+// What the standings show for the best wave at rank 0, and for the second best at rank 1.
+fn wave_cell(row: Row, rank: Size) -> Text {
   if rank < row.card.waves.size { "{row.card.counted(rank)}" } else { "-" }
 }
 

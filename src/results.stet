@@ -16,7 +16,9 @@ pub spec fn cards_of(heat: Heat) -> List<Card> {
 }
 
 // Whether `row` has the surfer at `at` and their own card, with the standing and the outlook
-// that this card gets against all the other cards in the heat.
+// that this card gets against all the other cards in the heat. `returns _` says that the search
+// came back. Its claims say nothing about a call that doesn't, and the lemmas about a row rely on
+// them.
 pub spec fn is_row_of(row: Row, heat: Heat, at: Size) -> Bool {
   require at < heat.surfers.size
 

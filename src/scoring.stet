@@ -85,6 +85,10 @@ pub fn with_stand_ins(given: [Mark], judges: PanelSize) -> List<Mark> {
 pub fn is_possible(score: Score, judges: PanelSize) -> Bool {
   kept = judges - 2
   if kept >= 10 { return true }  // A tenth more from one judge then adds at most a hundredth.
+
+  // To average `score`, the kept marks would add up to `score.units * kept` hundredths. But marks
+  // are in tenths, so the 5 rounds that sum to the nearest tenth. If that misses, so does any
+  // other.
   nearest_tenths = (score.units * kept + 5) / 10
   average_hundredths(nearest_tenths, kept) == score.units
 }
@@ -118,7 +122,7 @@ pub proof fn every_possible_score_is_a_wave(score: Score, judges: PanelSize) {
   claim wave_score(marks_giving(score, judges)) == score
 
   marks = marks_giving(score, judges)
-  tenths = (score.units * (judges - 2) + 5) / 10
+  tenths = nearest_kept_sum(score, judges)
   prove marks.sum(mark => mark.units) == tenths + 100  // The two dropped marks add up to 10.
   prove is_rounded(score.units, 10 * tenths, judges - 2)
 }
@@ -126,7 +130,13 @@ pub proof fn every_possible_score_is_a_wave(score: Score, judges: PanelSize) {
 // Two marks to be dropped, and others whose average is as near to `score` as it can be.
 pub spec fn marks_giving(score: Score, judges: PanelSize) -> List<Mark> {
   dropped: List<Mark> = [0.0, 10.0]
-  dropped + share_out((score.units * (judges - 2) + 5) / 10, judges - 2)
+  dropped + share_out(nearest_kept_sum(score, judges), judges - 2)
+}
+
+// What the kept marks add up to, in tenths, when their average is as near to `score` as it can be.
+// The product is the exact sum in hundredths, and the 5 rounds it to the nearest tenth.
+spec fn nearest_kept_sum(score: Score, judges: PanelSize) -> Int {
+  (score.units * (judges - 2) + 5) / 10
 }
 
 // `count` marks that add up to `tenths`.
