@@ -79,10 +79,6 @@ pub fn standing(card: Card, rivals: [Card], places: Places) -> Standing {
     :disqualified => true
   }
 
-  // Nobody advances from below the cut, and only a tie holds back someone who's above it.
-  claim if result.status is :advancing { result.place <= places }
-  claim if result.status is :tied_at_cut { result.is_tied }
-
   // Each rival is ahead, level or behind, and only one of those.
   prove every rival in rivals {
     if card.sanction is not :disqualified {

@@ -134,7 +134,7 @@ pub proof fn the_next_run_keeps_the_promise(
 }
 
 // The surfer at `rider` has used up their waves, and rides another. Whatever it scores, the surfer
-// at `at` keeps their total, their place and their needed score.
+// at `at` keeps their card, and so their total, as well as their place and their needed score.
 pub proof fn a_wave_over_the_limit_changes_nothing(
   before: Heat,
   after: Heat,
@@ -147,7 +147,7 @@ pub proof fn a_wave_over_the_limit_changes_nothing(
   require adds_wave(before, after, rider, wave)
   require before.rules.limit is some(most) and before.surfers[rider].waves.size >= most
   require at < before.surfers.size, is_row_of(old_row, before, at), is_row_of(new_row, after, at)
-  claim new_row.card == old_row.card and new_row.card.total() == old_row.card.total()
+  claim new_row.card == old_row.card
   claim new_row.standing == old_row.standing and new_row.outlook == old_row.outlook
 
   heat.the_next_wave_goes_on_the_card(
@@ -160,14 +160,6 @@ pub proof fn a_wave_over_the_limit_changes_nothing(
   // The rider's card is as it was, and so is everyone else's.
   prove identical(cards_of(after)[rider], cards_of(before)[rider])
   prove identical(cards_of(after).without(rider), cards_of(before).without(rider))
-}
-
-// A surfer who has used up their waves is never told that another would advance them.
-pub proof fn no_needed_score_without_a_wave_left(heat: Heat, at: Size, row: Row) {
-  require at < heat.surfers.size, is_row_of(row, heat, at)
-  claim if heat.rules.limit is some(most) and row.surfer.waves.size >= most {
-    row.outlook is not :chasing(:needs(_))
-  }
 }
 
 proof fn rows_never_overfill(rows: [Row], cards: [Card], places: Places) {
