@@ -24,19 +24,16 @@
 ## Other rules
 
 ### Reading the file
-- Keywords and penalties match whatever their capitals, but only in a jersey are `İ` and `ı` the same
-  as `i`. There, it makes no difference whether a dot or an accent is typed as its own character.
-- `judges`, `advance` and `penalty` have no defaults. Leaving one out or giving it twice is a
-  mistake, and so is a heat with no surfers. Only the first mistake is reported.
+- Only in a jersey are `İ` and `ı` the same as `i`. There, it makes no difference whether a dot or an
+  accent is typed as its own character.
 - The complaint about a wave with too few marks says how many it needs.
 - A comment takes a whole line, so a title or a name may have a `#` in it.
 - Any kind of space separates words, even a no-break one.
 - A line may end with CR LF, and may have form feeds at either end. A line that has both a forbidden
   character and bytes that aren't UTF-8 is only told that it isn't UTF-8.
 - Other invisible characters, such as a zero-width space or a byte-order mark, don't change what a
-  line means, unless they're a flag's tags. Titles, jerseys and names are shown with theirs.
-- A flag's tags are the unbroken run of U+E0020 to U+E007F directly after U+1F3F4, so another invisible
-  character in between leaves the plain black flag.
+  line means, unless they're a flag's tags (U+E0020 to U+E007F). Titles, jerseys and names are shown
+  with theirs.
 - A symbol that's drawn blank, such as U+2800, is a jersey.
 
 ### The standings
@@ -49,8 +46,8 @@
 - Each surfer who is tied at the cut is told the score that would settle it, or why there's none.
 
 ### The announcer
-- The total is the best two of a surfer's waves that count, old and new. So when a new wave and an old
-  one could match a rival's total and lose the countback, matching it isn't sure.
+- The total for two waves may include an old wave, if that's among the best two. So when a new wave and
+  an old one could match a rival's total and lose the countback, matching it isn't sure.
 - A surfer who is already advancing has no `(to advance)` line, so nobody has one if there's room for
   everyone.
 - A surfer with no rival left in the heat is in the lead, even without a wave.

@@ -3,6 +3,7 @@ import server/scenarios { CommandResult, run_command }
 
 const example: [u8] = embed "../examples/quarterfinal.heat"
 const example_results: [u8] = embed "../examples/quarterfinal.out"
+const readme: [u8] = embed "../README.md"
 
 fn with_tool(scene: fn()) {
   scenarios.run(main, autostart: false, files: [("in", example.utf8_lossy())], scene)
@@ -48,6 +49,16 @@ test "--announce adds a last section, wherever the option and the file come" wit
     expect run_command("in --announce") == expected
     expect run_command("--announce", input: example.utf8_lossy()) == expected
     expect run_command("--announce -", input: example.utf8_lossy()) == expected
+  })
+}
+
+test "README.md shows the example's file, and all that the command prints for it" with scenarios {
+  shown = readme.utf8_lossy().replace("\n    ", "\n")
+  expect shown.contains(example.utf8_lossy())
+  with_tool(() => {
+    for section in run_command("--announce in").stdout.split_text("\n\n") {
+      expect shown.contains(section)
+    }
   })
 }
 
